@@ -1,0 +1,41 @@
+// Permutations of two to four colors.
+
+pub const max_colors = 4
+
+pub type ColorCount = Int where 2 <= it <= max_colors
+
+// A color's position in the designer's list.
+pub type Color = Int where 0 <= it < max_colors
+
+// Color c becomes trade[c]. Positions past the end of the designer's list stay as they are.
+pub type Trade = [Color; 4]
+
+pub fn is_permutation_of(trade: Trade, count: ColorCount) -> Bool {
+  for color in 0..max_colors {
+    if color >= count and trade[color] != color { return false }
+    if trade[..color].has(trade[color]) { return false }
+  }
+
+  true
+}
+
+// Returns every permutation of the first `count` colors, in dictionary order.
+pub fn all(count: ColorCount) -> List<Trade> {
+  colors: [Color; 4] = [0, 1, 2, 3]
+  var found = List<Trade>()
+  for a in colors {
+    for b in colors {
+      for c in colors {
+        for d in colors {
+          trade: Trade = [a, b, c, d]
+          if is_permutation_of(trade, count) { found.push(trade) }
+        }
+      }
+    }
+  }
+
+  found
+}
+
+expect all(2) == [[0, 1, 2, 3], [1, 0, 2, 3]]
+expect all(3).size == 6 and all(4).size == 24
