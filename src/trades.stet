@@ -37,5 +37,24 @@ pub fn all(count: ColorCount) -> List<Trade> {
   found
 }
 
+// Returns the rings of colors that a permutation sends around, each in the order that it does so.
+// A color that stays the same is in none of them.
+pub fn cycles(trade: Trade) -> List<List<Color>> {
+  var found = List<List<Color>>()
+  for first in 0..max_colors {
+    if trade[first] == first or found.any(cycle => cycle.has(first)) { continue }
+
+    var cycle = List<Color>(), color: Color = first
+    while not cycle.has(color) {
+      cycle.push(color)
+      color = trade[color]
+    }
+
+    found.push(cycle)
+  }
+
+  found
+}
+
 expect all(2) == [[0, 1, 2, 3], [1, 0, 2, 3]]
 expect all(3).size == 6 and all(4).size == 24
