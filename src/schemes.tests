@@ -52,7 +52,7 @@ table textbook_counts(group: Group) -> [Int; 3] {
 
 expect [0, 1, 2].map(i => Group.all.sum(group => textbook_counts(group)[i])) == [46, 23, 96]
 
-// A motion, and a route to it through `motions_both_ways`.
+// A motion, and the steps that make it. Steps count through the moves, and then their inverses.
 data Route { motion: Motion, steps: List<Size> }
 
 // Returns a route to each motion that takes at most three of these moves.
@@ -105,17 +105,11 @@ fn other_basic_moves(pattern: Pattern) -> List<List<Route>> {
   })
 }
 
-fn undo(trade: Trade) -> Trade {
-  var undone = keep
-  for color, traded in trade { undone[traded] = color }
-  undone
-}
-
 fn count_textbook_classes(schemes: [Scheme], others: [List<Route>], count: ColorCount) -> Int {
   renamings = trades.all(count)
   var classes = List.filled_by(schemes.size, i => i)
   for i, scheme in schemes {
-    both_ways = scheme + scheme.map(undo)
+    both_ways = scheme + scheme.map(trades.inverse)
     for other in others {
       moved: Scheme =
         other.map(route => arrays.map(keep, c => color_after(both_ways, route.steps, c)))

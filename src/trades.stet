@@ -37,6 +37,12 @@ pub fn all(count: ColorCount) -> List<Trade> {
   found
 }
 
+pub fn inverse(trade: Trade) -> Trade {
+  var undone: Trade = [0; 4]
+  for color, traded in trade { undone[traded] = color }
+  undone
+}
+
 // Returns the rings of colors that a permutation sends around, each in the order that it does so.
 // A color that stays the same is in none of them.
 pub fn cycles(trade: Trade) -> List<List<Color>> {
@@ -58,3 +64,4 @@ pub fn cycles(trade: Trade) -> List<List<Color>> {
 
 expect all(2) == [[0, 1, 2, 3], [1, 0, 2, 3]]
 expect all(3).size == 6 and all(4).size == 24
+expect inverse([1, 2, 3, 0]) == [3, 0, 1, 2]
