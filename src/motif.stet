@@ -1,0 +1,64 @@
+// Reads the designer's polygon.
+import vectors { Vec2, vec2 }
+
+// The corners are centered on the origin, and scaled so that the longer side runs from -1 to 1.
+pub type Motif { pub readonly corners: List<Vec2<F64>> }
+
+pub type Problem = not_a_number(line: Size, word: Text) | missing_y | too_few_points | flat
+
+pub fn Problem.message(self) -> Text {
+  match self {
+    :not_a_number(line, word) => "line {line}: expected a number, but got {word}"
+    :missing_y => "the last point has an x but no y"
+    :too_few_points => "a motif needs at least three points"
+    :flat => "the points are all on one line"
+  }
+}
+
+const separators = ascii_set(", \t")
+
+// Reads x,y pairs, as in an SVG polygon's `points`. A # begins a comment.
+pub fn parse(text: Str) -> Motif {
+  numbers = read_numbers(text.trim_prefix("\u{feff}"))
+  if numbers.size % 2 == 1 { fail Problem.missing_y }
+  if numbers.size < 6 { fail Problem.too_few_points }
+
+  points = List.filled_by(numbers.size / 2, i => vec2(numbers[2 * i], numbers[2 * i + 1]))
+  corners = normalized(points) else fail Problem.flat
+  if is_flat(corners) { fail Problem.flat }
+  Motif { corners }
+}
+
+fn read_numbers(text: Str) -> List<F64> {
+  var numbers = List<F64>()
+  for index, line in text.lines() {
+    for word in line.cut('#').0.split_in(separators) {
+      if word.is_empty() { continue }
+      numbers.push(word.to_float() else fail Problem.not_a_number(index + 1, word))
+    }
+  }
+
+  numbers
+}
+
+// Returns none if the points are all in one place.
+fn normalized(points: [Vec2<F64>]) -> List<Vec2<F64>>? {
+  var low = points[0], high = points[0]
+  for point in points {
+    low = low.min(point)
+    high = high.max(point)
+  }
+
+  // Halving comes first, so that the largest numbers don't overflow.
+  center = low.scale(0.5) + high.scale(0.5)
+  radius = (high.scale(0.5) - low.scale(0.5)).max_abs_component()
+  if radius == 0.0 { return none }
+  points.map(point => (point - center).map(offset => offset / radius))
+}
+
+// The tolerance covers the rounding of decimal points that are meant to be in line.
+fn is_flat(corners: [Vec2<F64>]) -> Bool {
+  first = corners[0]
+  farthest = corners.max_by(corner => (corner - first).length()) else panic("there are no corners")
+  corners.all(corner => (farthest - first).cross(corner - first).abs() < 1e-9)
+}

@@ -1,0 +1,28 @@
+const triangle: List<Vec2<F64>> = [vec2(-1.0, -0.5), vec2(1.0, -0.5), vec2(-1.0, 0.5)]
+
+test "any layout, size and position give the same motif" {
+  text = each(
+    "0,0 4,0 0,2",
+    "# a flag\r\n0 0\r\n4, 0  # its tip\r\n\r\n\t0 2\r\n",
+    "\u{feff}-7,10.5 -3,10.5 -7,12.5",
+    "-1.6e308,-0.8e308 1.6e308,-0.8e308 -1.6e308,0.8e308",
+    "0,0 4e-300,0 0,2e-300",
+  )
+  expect parse(text).corners == triangle
+}
+
+expect parse("0,0 1,1 1,0 0,1").corners.size == 4  // The outline may cross itself.
+expect parse("") fails :too_few_points
+expect parse("0,0 1,1") fails :too_few_points
+expect parse("0,0 1,1 2,0 3") fails :missing_y
+expect parse("0,0\n1,nan 2,0") fails :not_a_number(2, "nan")
+expect parse("0,0 1,1e999 2,0") fails :not_a_number(1, "1e999")
+expect parse("5,5 5,5 5,5") fails :flat
+expect parse("0.1,0.3 0.2,0.6 0.7,2.1") fails :flat
+
+test "any numbers are refused, or give corners of a usable size" (points: List<(F64, F64)>) {
+  motif = parse(points.map(((x, y)) => "{x},{y}").join(" ")) catch _ { return }
+  expect motif.corners.size == points.size
+  expect motif.corners.all(corner => corner.is_finite() and corner.max_abs_component() <= 2.0)
+  expect motif.corners.any(corner => corner.max_abs_component() >= 0.5)
+}
