@@ -1,8 +1,9 @@
 // Reads the designer's polygon.
-import vectors { Vec2, vec2 }
+import vectors { vec2 }
+import ./paper { Spot }
 
 // The corners are centered on the origin, and scaled so that the longer side runs from -1 to 1.
-pub type Motif { pub readonly corners: List<Vec2<F64>> }
+pub type Motif { pub readonly corners: List<Spot> }
 
 pub type Problem = not_a_number(line: Size, word: Text) | missing_y | too_few_points | flat
 
@@ -42,12 +43,8 @@ fn read_numbers(text: Str) -> List<F64> {
 }
 
 // Returns none if the points are all in one place.
-fn normalized(points: [Vec2<F64>]) -> List<Vec2<F64>>? {
-  var low = points[0], high = points[0]
-  for point in points {
-    low = low.min(point)
-    high = high.max(point)
-  }
+fn normalized(points: [Spot]) -> List<Spot>? {
+  (low, high) = paper.bounds(points)
 
   // Halving comes first, so that the largest numbers don't overflow.
   center = low.scale(0.5) + high.scale(0.5)
@@ -57,7 +54,7 @@ fn normalized(points: [Vec2<F64>]) -> List<Vec2<F64>>? {
 }
 
 // The tolerance covers the rounding of decimal points that are meant to be in line.
-fn is_flat(corners: [Vec2<F64>]) -> Bool {
+fn is_flat(corners: [Spot]) -> Bool {
   first = corners[0]
   farthest = corners.max_by(corner => (corner - first).length()) else panic("there are no corners")
   corners.all(corner => (farthest - first).cross(corner - first).abs() < 1e-9)

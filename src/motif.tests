@@ -1,4 +1,4 @@
-const triangle: List<Vec2<F64>> = [vec2(-1.0, -0.5), vec2(1.0, -0.5), vec2(-1.0, 0.5)]
+const triangle: List<Spot> = [vec2(-1.0, -0.5), vec2(1.0, -0.5), vec2(-1.0, 0.5)]
 
 test "any layout, size and position give the same motif" {
   text = each(

@@ -1,0 +1,90 @@
+// Lays a pattern's grid on paper. Lengths are in pixels, from the middle of the swatch, with y
+// down.
+import vectors { Vec2, vec2 }
+import ./groups { Pattern }
+import ./motion { Motion, Point }
+
+pub type Spot = Vec2<F64>
+
+// The swatch is a square with this side.
+pub const side = 960.0
+
+// Every tile has the area of a square with this side, whatever its shape.
+const tile_side = 80.0
+
+// Says where one step along each of the grid's axes leads.
+pub type Paper { across: Spot, down: Spot }
+
+// A motion on paper, which takes (x, y) to x * x_axis + y * y_axis + shift.
+pub data Transform { x_axis: Spot, y_axis: Spot, shift: Spot }
+
+pub fn Transform.apply(self, spot: Spot) -> Spot {
+  @x_axis.scale(spot.x) + @y_axis.scale(spot.y) + @shift
+}
+
+pub fn Paper.new(pattern: Pattern) -> Paper {
+  down = match pattern.grid {
+    :square => vec2(0.0, 1.0)
+    :hexagonal => vec2(0.5, 0.75.sqrt())
+  }
+
+  unit = Paper { across: vec2(1.0, 0.0), down }
+  scale = tile_side / area(unit.outline(pattern.tile)).sqrt()
+  Paper { across: unit.across.scale(scale), down: down.scale(scale) }
+}
+
+fn area(corners: [Spot]) -> F64 {
+  var doubled = 0.0
+  for i, corner in corners { doubled += corner.cross(corners[(i + 1) % corners.size]) }
+  doubled / 2.0
+}
+
+pub fn Paper.spot(self, point: Point) -> Spot {
+  @across.scale(F64(point.x)) + @down.scale(F64(point.y))
+}
+
+pub fn Paper.outline(self, points: [Point]) -> List<Spot> { points.map(point => @spot(point)) }
+
+pub fn Paper.transform(self, m: Motion) -> Transform {
+  moved_across = @spot(motion.point(m.xx, m.yx))
+  moved_down = @spot(motion.point(m.xy, m.yy))
+
+  // `across` lies along the x axis, and the y axis is `down` without its lean.
+  x_axis = moved_across.scale(1.0 / @across.x)
+  y_axis = (moved_down - x_axis.scale(@down.x)).scale(1.0 / @down.y)
+  Transform { x_axis, y_axis, shift: @spot(m.shift) }
+}
+
+// Returns the motion that leads from the first tile to each tile that may show on the swatch.
+pub fn Paper.visible_tiles(self, pattern: Pattern) -> List<Motion> {
+  // The way to a tile at the edge may lead through tiles that are off the swatch.
+  reach = side / 2.0 + 3.0 * tile_side
+  steps = pattern.motions_both_ways()
+  var found = Set<Motion>(), pending: List<Motion> = [motion.stay]
+  while pending.pop() is some(tile) {
+    if found.has(tile) or not @is_within(pattern, tile, reach) { continue }
+    found.add(tile)
+
+    // The step comes first, so that it leads to one of this tile's own neighbors.
+    for step in steps { pending.push(step.then(tile)) }
+  }
+
+  found.keys().filter(tile => @is_within(pattern, tile, side / 2.0))
+}
+
+// Whether the box around a tile comes within this distance of the middle, along both axes.
+fn Paper.is_within(self, pattern: Pattern, tile: Motion, distance: F64) -> Bool {
+  (low, high) = bounds(pattern.tile.map(corner => @spot(tile.apply(corner))))
+  low.x < distance and low.y < distance and high.x > -distance and high.y > -distance
+}
+
+// Returns the top left and bottom right corners of the box around some spots.
+pub fn bounds(spots: [Spot]) -> (Spot, Spot) {
+  var low = spots[0], high = spots[0]
+  for spot in spots {
+    low = low.min(spot)
+    high = high.max(spot)
+  }
+
+  (low, high)
+}
