@@ -208,3 +208,5 @@ fn mirror_triangle(ab: Size, bc: Size, ca: Size) -> List<Rule> {
 pub fn Pattern.motions_both_ways(self) -> List<Motion> {
   @moves.map(basic => basic.motion) + @moves.map(basic => basic.motion.inverse())
 }
+
+pub fn Pattern.has_square_tile(self) -> Bool { @tile == square }
