@@ -1,32 +1,65 @@
 import cli
 import io
 import system
+import ./coloring
 import ./groups { Group }
+import ./motif { Motif }
 import ./palette
 import ./schemes
+import ./swatch
 import ./wording
 
-// Finds every coloring of a wallpaper group in which each turn, slide or reflection trades the
-// colors consistently.
+// Repeats a motif under a wallpaper group, and saves an SVG swatch for each scheme in which every
+// turn, slide or reflection trades the colors consistently.
 data Options {
+  motif: cli.File,     // a text file with the polygon's corners, as in 0,0 4,0 0,2
   group: Group,        // p1 p2 pm pg cm pmm pmg pgg cmm p4 p4m p4g p3 p3m1 p31m p6 or p6m
   colors: List<Text>,  // two to four CSS colors, such as teal or '#e4572e'
+  out: cli.File,       // the folder for the swatches
 }
 
-Options is cli.Cli { group as "GROUP", colors as "COLOR" }
+Options is cli.Cli {
+  motif as "MOTIF", group as "GROUP", colors as "COLOR", out as "-o --out FOLDER"
+}
 
 // Each case holds the message for the user.
-type Failure = bad_input(Text)
+type Failure = bad_input(Text) | write_failed(Text)
+
+fn read_motif(file: cli.File) -> Motif {
+  text = io.read_text(file.path()) catch e { fail Failure.bad_input(e.unquoted()) }
+  motif.parse(text) catch e { fail Failure.bad_input("{file.text()}: {e.message()}") }
+}
 
 fn run(options: Options) {
   inks = palette.parse(options.colors) catch e { fail Failure.bad_input(e.message()) }
+  drawn = read_motif(options.motif)
   pattern = options.group.pattern()
   found = schemes.find(pattern, inks.count())
-  Console.print(wording.summary(options.group, inks.count(), found.size))
-  for index, scheme in found {
-    Console.print("\nScheme {index + 1}")
-    for line in wording.scheme_lines(pattern, scheme, inks) { Console.print("  {line}") }
+  if found.is_empty() {
+    Console.print(wording.summary(options.group, inks.count(), 0))
+    return
   }
+
+  folder = options.out.path()
+  io.make_folders(folder) catch e { fail Failure.write_failed(e.unquoted()) }
+  design = swatch.Design(drawn, pattern, inks)
+
+  // Nothing is printed until all is saved, so that `| head` can't cut the work short.
+  var report: List<Text> = [wording.summary(options.group, inks.count(), found.size)]
+  for index, scheme in found {
+    colored = coloring.spread(pattern, scheme, 0)
+      else panic("a scheme that respects the rules has a coloring")
+    title = "{options.group.name} in {inks.count()} colors, scheme {index + 1} of {found.size}"
+    name = "{options.group.name}-{inks.count()}-colors-{(index + 1).zero_pad(2)}.svg"
+    io.save("{folder}/{name}", design.draw(colored, title)) catch e {
+      fail Failure.write_failed(e.unquoted())
+    }
+
+    report.push("\n{name}")
+    for line in wording.scheme_lines(pattern, scheme, inks) { report.push("  {line}") }
+  }
+
+  Console.print(report.join("\n"))
 }
 
 fn report_error(exit_code: u8, message: Str) -> u8 {
@@ -38,6 +71,7 @@ fn main() -> u8 {
   run(options) catch failure {
     return match failure {
       :bad_input(message) => report_error(2, message)
+      :write_failed(message) => report_error(3, message)
     }
   }
 

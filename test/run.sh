@@ -18,10 +18,29 @@ expect_text() {
   grep -qF -- "$2" "$1" || { echo "expected '$2' in $1, but got: $(cat "$1")"; exit 1; }
 }
 
-expect_exit 0 "$PROGRAM" pmm red gold teal navy
-expect_text out 'pmm has 51 schemes with 4 colors.'
+echo '0,0 4,1 1,3' > flag
 
-expect_exit 2 "$PROGRAM" p5 red gold
+# This is the largest search.
+expect_exit 0 "$PROGRAM" flag pmm red gold teal navy -o swatches
+expect_text out 'pmm has 51 schemes with 4 colors.'
+[ "$(ls swatches | wc -l)" -eq 51 ]
+python3 -c 'import sys, xml.dom.minidom as xml; [xml.parse(f) for f in sys.argv[1:]]' swatches/*
+
+expect_exit 0 "$PROGRAM" flag p4 red gold teal -o nothing
+expect_text out 'No scheme exists for p4 with 3 colors.'
+[ ! -e nothing ]
+
+# A traced outline can have very many corners.
+awk 'BEGIN {
+  for (i = 0; i < 200000; i++) {
+    angle = i / 200000 * 6.2832
+    print cos(angle) * (3 + sin(5 * angle)) "," sin(angle) * (3 + sin(5 * angle))
+  }
+}' > flower
+expect_exit 0 "$PROGRAM" flower p3 red gold teal -o flowers
+expect_text flowers/p3-3-colors-04.svg '</svg>'
+
+expect_exit 2 "$PROGRAM" flag p5 red gold -o swatches
 expect_text err 'p4g'
 
 expect_exit 0 "$PROGRAM" --help
