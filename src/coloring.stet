@@ -14,6 +14,7 @@ const period = 24 * 12
 pub data Step { motion: Motion, trade: Trade }
 
 pub type Coloring {
+  pub readonly scheme: List<Trade>,
   pub readonly steps: List<Step>,
   colors: Map<Point, Color>,  // This has one period of the pattern, by each copy's anchor.
 }
@@ -31,7 +32,7 @@ pub fn spread(pattern: Pattern, scheme: [Trade], start: Color) -> Coloring? {
 
   colors = first_colors(steps, start)
   if not is_consistent(colors, steps) { return none }
-  Coloring { steps, colors }
+  Coloring { scheme, steps, colors }
 }
 
 // Returns none if no copy has its anchor there.

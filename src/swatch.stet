@@ -1,16 +1,22 @@
 // Draws a coloring as an SVG picture.
+part key
+
 import colors
 import markup
+import vectors { vec2 }
 import ./coloring { Coloring }
 import ./fitting
 import ./groups { Pattern }
 import ./motif { Motif }
 import ./motion { Motion }
 import ./palette { Palette }
-import ./paper { Paper, Spot, side }
+import ./paper { Paper, side }
+import ./svg_text { hex, matrix, number }
+import ./trades { Color }
 
 // Holds what all the swatches of one run have in common.
 pub type Design {
+  pattern: Pattern,
   sheet: Paper,
   tiles: List<Motion>,
   motif_points: Text,
@@ -21,9 +27,10 @@ pub type Design {
 pub fn Design.new(drawn: Motif, pattern: Pattern, inks: Palette) -> Design {
   sheet = Paper(pattern)
   Design {
+    pattern,
     sheet,
     tiles: sheet.visible_tiles(pattern),
-    motif_points: points_text(fitting.place(drawn, pattern)),
+    motif_points: svg_text.points(fitting.place(drawn, pattern)),
     inks,
     background: inks.background(),
   }
@@ -31,9 +38,9 @@ pub fn Design.new(drawn: Motif, pattern: Pattern, inks: Palette) -> Design {
 
 pub fn Design.draw(self, colored: Coloring, title: Str) -> Text {
   copies = @tiles.map(tile => @draw_copy(colored, tile))
-  (size, half) = (number(side), number(side / 2.0))
+  (size, half, height) = (number(side), number(side / 2.0), number(side + key_height))
   picture: Html = """
-    <svg xmlns="http://www.w3.org/2000/svg" xmlns:xlink="http://www.w3.org/1999/xlink" width="{size}" height="{size}" viewBox="0 0 {size} {size}">
+    <svg xmlns="http://www.w3.org/2000/svg" xmlns:xlink="http://www.w3.org/1999/xlink" width="{size}" height="{height}" viewBox="0 0 {size} {height}">
     <title>{title}</title>
     <defs>
     <polygon id="motif" points="{@motif_points}" stroke-linejoin="round"/>
@@ -42,7 +49,7 @@ pub fn Design.draw(self, colored: Coloring, title: Str) -> Text {
     <rect width="100%" height="100%" fill="{hex(@background)}"/>
     <g id="swatch" transform="translate({half} {half})" clip-path="url(#edge)">
     {copies}</g>
-    </svg>
+    {@draw_key(colored, title)}</svg>
 
     """
   picture.xml()
@@ -51,22 +58,10 @@ pub fn Design.draw(self, colored: Coloring, title: Str) -> Text {
 // The stroke keeps the thinnest parts of a motif visible.
 fn Design.draw_copy(self, colored: Coloring, tile: Motion) -> Html {
   color = colored.color_at(tile.apply(coloring.anchor)) else panic("every copy has a color")
-  ink = hex(@inks.inks[color].value)
   """
-    <use xlink:href="#motif" transform="{matrix(@sheet.transform(tile))}" fill="{ink}" stroke="{ink}"/>
+    <use xlink:href="#motif" transform="{matrix(@sheet.transform(tile))}" fill="{@ink(color)}" stroke="{@ink(color)}"/>
 
     """
 }
 
-fn matrix(transform: paper.Transform) -> Text {
-  "matrix({points_text([transform.x_axis, transform.y_axis, transform.shift])})"
-}
-
-fn points_text(spots: [Spot]) -> Text {
-  spots.map(spot => "{number(spot.x)},{number(spot.y)}").join(" ")
-}
-
-fn number(value: F64) -> Text { value.round_to(4).to_fixed(4).without_trailing_zeros() }
-
-// Older drawing programs can't read the eight-digit form that a color prints as.
-fn hex(color: colors.Color) -> Text { "#{Int(color.rgba >> 8).hex(6)}" }
+fn Design.ink(self, color: Color) -> Text { hex(@inks.inks[color].value) }

@@ -1,8 +1,7 @@
 // These tests read the finished pictures back, and judge them only by what's drawn.
-import vectors { vec2 }
 import ./groups { Group }
 import ./motif
-import ./paper { Transform }
+import ./paper { Spot, Transform }
 import ./schemes
 
 data Drawn { transform: Transform, fill: Text }
@@ -90,4 +89,12 @@ test "no two swatches differ only by color names" {
   }
 }
 
-expect number(-0.00001) == "0" and number(-12.5) == "-12.5" and number(100.0) == "100"
+test "the key names each move, and shows its trade" {
+  key = pictures(:p6, 3)[0].cut_text(`<g id="key"`).1 else panic("there's no key")
+  expect key.split_text("<text")[1..].map(text => between(text, ">", "<"))
+    == ["A title", "sixth turn", "lower third turn"]
+
+  (a, b, c) = (inks[0], inks[1], inks[2])
+  dots = key.split_text("<circle")[1..].map(dot => between(dot, `fill="`, `"`))
+  expect dots.join(" ") == "{a} {a} {b} {c} {c} {b} {a} {b} {b} {c} {c} {a}"
+}

@@ -1,0 +1,19 @@
+// Writes the values of SVG attributes.
+import colors
+import ./paper { Spot, Transform }
+
+pub fn number(value: F64) -> Text { value.round_to(4).to_fixed(4).without_trailing_zeros() }
+
+pub fn points(spots: [Spot]) -> Text {
+  spots.map(spot => "{number(spot.x)},{number(spot.y)}").join(" ")
+}
+
+pub fn matrix(transform: Transform) -> Text {
+  "matrix({points([transform.x_axis, transform.y_axis, transform.shift])})"
+}
+
+// Older drawing programs can't read the eight-digit form that a color prints as.
+pub fn hex(color: colors.Color) -> Text { "#{Int(color.rgba >> 8).hex(6)}" }
+
+expect number(-0.00001) == "0" and number(-12.5) == "-12.5" and number(100.0) == "100"
+expect hex(colors.rgb(0, 6, 94)) == "#00065e"
