@@ -40,22 +40,26 @@ pub fn Palette.count(self) -> ColorCount { @inks.size }
 
 pub fn Palette.name(self, color: Color) -> Str { @inks[color].name }
 
-// These are in order of preference. They're far apart, and there's one more of them than there can
-// be inks, so one of them always stands out from every ink.
-const backgrounds: List<colors.Color> = [
-  colors.rgb(0xfb, 0xf6, 0xea),  // cream
-  colors.rgb(0x16, 0x1a, 0x26),  // midnight
-  colors.rgb(0x7d, 0x62, 0x45),  // kraft paper
-  colors.rgb(0x9f, 0xb4, 0xc4),  // mist
-  colors.rgb(0x2f, 0x3f, 0xb0),  // royal blue
-]
+const cream = colors.rgb(0xfb, 0xf6, 0xea)
+const midnight = colors.rgb(0x16, 0x1a, 0x26)
+const kraft = colors.rgb(0x7d, 0x62, 0x45)
+const mist = colors.rgb(0x9f, 0xb4, 0xc4)
+const royal_blue = colors.rgb(0x2f, 0x3f, 0xb0)
+
+// These are far apart, and there's one more of them than there can be inks, so one of them always
+// stands out from every ink.
+const backgrounds = [cream, midnight, kraft, mist, royal_blue]
 
 const clear_distance = 0.1
 
-// Returns a paper color on which every ink shows.
+// Returns cream if every ink shows on it, or else the paper on which the faintest ink shows best.
 pub fn Palette.background(self) -> colors.Color {
-  backgrounds.first_where(paper => @inks.all(ink => distance(ink.value, paper) >= clear_distance))
-    else panic("no ink is close to two backgrounds")
+  if @least_distance(cream) >= clear_distance { return cream }
+  backgrounds.max_by(paper => @least_distance(paper)) else panic("there are no backgrounds")
+}
+
+fn Palette.least_distance(self, paper: colors.Color) -> F64 {
+  @inks.map(ink => distance(ink.value, paper)).min() else panic("there are no inks")
 }
 
 // Returns how different two colors look, where black and white are 1 apart.
@@ -72,9 +76,10 @@ test "no ink can be close to two backgrounds" {
   }
 }
 
-expect parse(["gold", "teal"]).background() == backgrounds[0]
-expect parse(["white", "teal"]).background() == backgrounds[1]
-expect parse(["#fbf6ea", "#161a26", "#7d6245", "#9fb4c4"]).background() == backgrounds[4]
+expect parse(["gold", "teal"]).background() == cream
+expect parse(["white", "teal"]).background() == midnight
+expect parse(["white", "black"]).background() == kraft
+expect parse(["#fbf6ea", "#161a26", "#7d6245", "#9fb4c4"]).background() == royal_blue
 
 expect parse(["teal", "#e4572e", "rgb(1 2 3)"]).count() == 3
 expect parse(["red"]) fails :wrong_count(1)
