@@ -4,7 +4,7 @@
 - **Is a scheme a way of trading colors, or a picture?** SPEC.md has the command assign color
   permutations to moves and discard renamings, so a scheme here is such an assignment. With three or
   four colors, one scheme can make several pictures that aren't renamings of each other, depending on
-  the color of the first copy. Each scheme gets one swatch.
+  the color of the first copy. Each scheme gets one swatch, and `--first` draws the others.
 - **Do schemes that are alike but for their direction count as one?** Here they don't. Stripes that
   run across and stripes that run down look different behind a bird, and they differ by more than
   color names. So there are more schemes than in the textbooks, which count those as one.

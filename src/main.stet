@@ -4,9 +4,10 @@ import system
 import ./coloring
 import ./groups { Group }
 import ./motif { Motif }
-import ./palette
+import ./palette { Palette }
 import ./schemes
 import ./swatch
+import ./trades { Color }
 import ./wording
 
 // Repeats a motif under a wallpaper group, and saves an SVG swatch for each scheme in which every
@@ -16,10 +17,15 @@ data Options {
   group: Group,        // p1 p2 pm pg cm pmm pmg pgg cmm p4 p4m p4g p3 p3m1 p31m p6 or p6m
   colors: List<Text>,  // two to four CSS colors, such as teal or '#e4572e'
   out: cli.File,       // the folder for the swatches
+  first: Text?,        // the first copy's color, which is one of the COLORs (default: the first)
 }
 
 Options is cli.Cli {
-  motif as "MOTIF", group as "GROUP", colors as "COLOR", out as "-o --out FOLDER"
+  motif as "MOTIF",
+  group as "GROUP",
+  colors as "COLOR",
+  out as "-o --out FOLDER",
+  first as "--first COLOR"
 }
 
 // Each case holds the message for the user.
@@ -30,8 +36,13 @@ fn read_motif(file: cli.File) -> Motif {
   motif.parse(text) catch e { fail Failure.bad_input("{file.text()}: {e.message()}") }
 }
 
+fn first_color(options: Options, inks: Palette) -> Color {
+  if options.first is some(name) { inks.find(name) } else { 0 }
+}
+
 fn run(options: Options) {
   inks = palette.parse(options.colors) catch e { fail Failure.bad_input(e.message()) }
+  first = first_color(options, inks) catch e { fail Failure.bad_input(e.message()) }
   drawn = read_motif(options.motif)
   pattern = options.group.pattern()
   found = schemes.find(pattern, inks.count())
@@ -47,7 +58,7 @@ fn run(options: Options) {
   // Nothing is printed until all is saved, so that `| head` can't cut the work short.
   var report: List<Text> = [wording.summary(options.group, inks.count(), found.size)]
   for index, scheme in found {
-    colored = coloring.spread(pattern, scheme, 0)
+    colored = coloring.spread(pattern, scheme, first)
       else panic("a scheme that respects the rules has a coloring")
     title = "{options.group.name} in {inks.count()} colors, scheme {index + 1} of {found.size}"
     name = "{options.group.name}-{inks.count()}-colors-{(index + 1).zero_pad(2)}.svg"

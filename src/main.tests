@@ -36,6 +36,18 @@ test "saves a swatch for each scheme, and lists how it trades the colors" with s
   })
 }
 
+test "--first chooses the first copy's color" with scenarios {
+  first_copy = `transform="matrix(1,0 0,1 0,0)" fill=`
+  with_tool(() => {
+    plain = run_command("flag p6 red gold teal -o plain")
+    expect run_command("flag p6 red gold teal -o other --first teal") == plain
+    expect saved("plain/p6-3-colors-01.svg").contains("{first_copy}\"#ff0000\"")
+    expect saved("other/p6-3-colors-01.svg").contains("{first_copy}\"#008080\"")
+    expect run_command("flag p6 red gold teal -o other --first navy")
+      == refusal("navy isn't one of the colors that you listed")
+  })
+}
+
 test "says so when no scheme exists" with scenarios {
   with_tool(() => {
     expect run_command("flag p3 red gold -o out")

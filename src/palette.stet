@@ -8,7 +8,12 @@ pub data Ink { name: Text, value: colors.Color }
 
 pub type Palette { pub readonly inks: List<Ink> } where 2 <= inks.size <= 4
 
-pub type Problem = wrong_count(Size) | unknown(Text) | see_through(Text) | repeated(Text, Text)
+pub type Problem =
+  | wrong_count(Size)
+  | unknown(Text)
+  | see_through(Text)
+  | repeated(Text, Text)
+  | not_listed(Text)
 
 pub fn Problem.message(self) -> Text {
   match self {
@@ -16,6 +21,7 @@ pub fn Problem.message(self) -> Text {
     :unknown(name) => "{name} isn't a color. Use a CSS color, such as teal or '#e4572e'"
     :see_through(name) => "{name} isn't opaque"
     :repeated(first, second) => "{first} and {second} are the same color"
+    :not_listed(name) => "{name} isn't one of the colors that you listed"
   }
 }
 
@@ -39,6 +45,12 @@ pub fn parse(names: [Text]) -> Palette {
 pub fn Palette.count(self) -> ColorCount { @inks.size }
 
 pub fn Palette.name(self, color: Color) -> Str { @inks[color].name }
+
+// The color may be spelled differently than it was in the list.
+pub fn Palette.find(self, name: Str) -> Color {
+  value = colors.parse(name) else fail Problem.unknown(name)
+  @inks.find_where(ink => ink.value == value) else fail Problem.not_listed(name)
+}
 
 const cream = colors.rgb(0xfb, 0xf6, 0xea)
 const midnight = colors.rgb(0x16, 0x1a, 0x26)
@@ -87,3 +99,4 @@ expect parse(["red", "blue", "gold", "teal", "pink"]) fails :wrong_count(5)
 expect parse(["red", "bleu"]) fails :unknown("bleu")
 expect parse(["red", "transparent"]) fails :see_through("transparent")
 expect parse(["red", "blue", "#f00"]) fails :repeated("red", "#f00")
+expect parse(["gold", "red"]).find("#f00") == 1

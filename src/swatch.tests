@@ -33,11 +33,14 @@ fn read_motif_middle(svg: Str) -> Spot {
   (corners[0] + corners[1] + corners[2]).scale(1.0 / 3.0)
 }
 
-fn pictures(group: Group, count: Int) -> List<Text> {
+fn pictures(group: Group, count: Int, first: Color = 0) -> List<Text> {
   pattern = group.pattern()
   design = Design(motif.parse("0,0 4,1 1,3"), pattern, palette.parse(inks[..count]))
   schemes.find(pattern, count).map(scheme => {
-    design.draw(coloring.spread(pattern, scheme, 0) else panic("there's no coloring"), "A title")
+    design.draw(
+      coloring.spread(pattern, scheme, first) else panic("there's no coloring"),
+      "A title",
+    )
   })
 }
 
@@ -48,7 +51,8 @@ fn is_one_to_one(pairs: [(Text, Text)]) -> Bool {
 }
 
 test "moving the picture onto itself trades its colors in the same way everywhere" {
-  for svg in pictures(each(Group.all), each(2..=4)) {
+  count = each(2..=4)
+  for svg in pictures(each(Group.all), count, each(0..count)) {
     copies = read_copies(svg)
     middle = read_motif_middle(svg)
     places = copies.map(drawn => drawn.transform.apply(middle))
@@ -71,7 +75,7 @@ test "moving the picture onto itself trades its colors in the same way everywher
 
 test "every swatch shows all the colors, well inside its edges" {
   count = each(2..=4)
-  for svg in pictures(each(Group.all), count) {
+  for svg in pictures(each(Group.all), count, each(0..count)) {
     middle = read_motif_middle(svg)
     inner =
       read_copies(svg).filter(drawn => drawn.transform.apply(middle).max_abs_component() < 360.0)
@@ -80,7 +84,8 @@ test "every swatch shows all the colors, well inside its edges" {
 }
 
 test "no two swatches differ only by color names" {
-  swatches = pictures(each(Group.all), each(2..=4)).map(read_copies)
+  count = each(2..=4)
+  swatches = pictures(each(Group.all), count, each(0..count)).map(read_copies)
   for i, first in swatches {
     for second in swatches[..i] {
       expect first.map(drawn => drawn.transform) == second.map(drawn => drawn.transform)
