@@ -18,14 +18,24 @@ pub type Coloring {
   pub readonly steps: List<Step>,
   colors: Map<Point, Color>,  // This has one period of the pattern, by each copy's anchor.
 }
+  claim agrees(@colors, @steps)
 
 // Colors the first copy with `start`, and spreads the colors from there by the scheme's trades.
 // Returns none if two sequences of moves would give one copy different colors.
 pub fn spread(pattern: Pattern, scheme: [Trade], start: Color) -> Coloring? {
   require scheme.size == pattern.moves.size
+  claim if result is some(colored) {
+    colored.color_at(anchor) == start and every index, move in pattern.moves {
+      colored.steps.has(Step { motion: move.motion, trade: scheme[index] })
+    }
+  }
 
   var steps = List<Step>()
   for index, move in pattern.moves {
+    invariant every done in 0..index {
+      steps.has(Step { motion: pattern.moves[done].motion, trade: scheme[done] })
+    }
+
     steps.push(Step { motion: move.motion, trade: scheme[index] })
     steps.push(Step { motion: move.motion.inverse(), trade: trades.inverse(scheme[index]) })
   }
@@ -36,27 +46,108 @@ pub fn spread(pattern: Pattern, scheme: [Trade], start: Color) -> Coloring? {
 }
 
 // Returns none if no copy has its anchor there.
-pub fn Coloring.color_at(self, place: Point) -> Color? { @colors.get(wrap(place)) }
+pub fn Coloring.color_at(self, place: Point) -> Color? {
+  claim result == color_in(@colors, (place.x, place.y))
+
+  @colors.get(wrap(place))
+}
 
 fn wrap(place: Point) -> Point { point(place.x.floor_mod(period), place.y.floor_mod(period)) }
 
 // Gives each copy its color from the first sequence of steps that's found to reach it.
 fn first_colors(steps: [Step], start: Color) -> Map<Point, Color> {
+  claim result.get(anchor) == start
+
   var colors = Map<Point, Color>(), pending: List<(Point, Color)> = [(anchor, start)]
+  colors[anchor] = start
   while pending.pop() is some((place, color)) {
-    if colors.has(place) { continue }
-    colors[place] = color
     for step in steps {
-      pending.push((wrap(step.motion.apply(place)), step.trade[color]))
+      next = wrap(step.motion.apply(place))
+      if colors.has(next) { continue }
+      colors[next] = step.trade[color]
+      pending.push((next, step.trade[color]))
     }
   }
 
   colors
 }
 
-// Whether every step takes every copy to one that has the traded color.
 fn is_consistent(colors: Map<Point, Color>, steps: [Step]) -> Bool {
+  claim if result { agrees(colors, steps) }
+
   colors.all((place, color) => {
     steps.all(step => colors.get(wrap(step.motion.apply(place))) == step.trade[color])
   })
+}
+
+// The rest of this file is about the endless plane, where coordinates have no limit.
+
+spec fn moved(m: Motion, place: (Int, Int)) -> (Int, Int) {
+  (m.xx * place.0 + m.xy * place.1 + m.shift.x, m.yx * place.0 + m.yy * place.1 + m.shift.y)
+}
+
+spec fn color_in(colors: Map<Point, Color>, place: (Int, Int)) -> Color? {
+  colors.get(Point { x: place.0.floor_mod(period), y: place.1.floor_mod(period) })
+}
+
+// Whether each step takes each copy in the stored period to one that has the traded color.
+spec fn agrees(colors: Map<Point, Color>, steps: [Step]) -> Bool {
+  every place, color in colors {
+    every step in steps {
+      color_in(colors, moved(step.motion, (place.x, place.y))) == step.trade[color]
+    }
+  }
+}
+
+spec fn place_after(route: [Step], start: (Int, Int)) -> (Int, Int) {
+  last = route.last() else return start
+  moved(last.motion, place_after(route[..route.size - 1], start))
+}
+
+spec fn color_after(route: [Step], start: Color) -> Color {
+  last = route.last() else return start
+  last.trade[color_after(route[..route.size - 1], start)]
+}
+
+// Every step trades the colors in the same way all over the plane.
+proof fn step_trades_everywhere(colored: Coloring, step: Step, place: (Int, Int), color: Color) {
+  require colored.steps.has(step), color_in(colored.colors, place) == color
+  claim color_in(colored.colors, moved(step.motion, place)) == step.trade[color]
+
+  spec near = (place.0.floor_mod(period), place.1.floor_mod(period))
+  prove moved(step.motion, place).0.floor_mod(period)
+    == moved(step.motion, near).0.floor_mod(period)
+  prove moved(step.motion, place).1.floor_mod(period)
+    == moved(step.motion, near).1.floor_mod(period)
+}
+
+// The copy at the end of any route has the color that the trades along it give.
+pub proof fn route_gives_color(colored: Coloring, route: [Step], start: (Int, Int), color: Color) {
+  require every step in route { colored.steps.has(step) }
+  require color_in(colored.colors, start) == color
+  claim color_in(colored.colors, place_after(route, start)) == color_after(route, color)
+
+  if route.last() is some(last) {
+    spec before = route[..route.size - 1]
+    route_gives_color(colored, before, start, color)
+    step_trades_everywhere(colored, last, place_after(before, start), color_after(before, color))
+  }
+}
+
+// A copy gets the same color whichever sequence of moves reaches it.
+pub proof fn routes_agree(
+  colored: Coloring,
+  a: [Step],
+  b: [Step],
+  start: (Int, Int),
+  color: Color,
+) {
+  require every step in a { colored.steps.has(step) }
+  require every step in b { colored.steps.has(step) }
+  require color_in(colored.colors, start) == color
+  require place_after(a, start) == place_after(b, start)
+  claim color_after(a, color) == color_after(b, color)
+
+  route_gives_color(colored, a, start, color)
+  route_gives_color(colored, b, start, color)
 }
