@@ -10,7 +10,15 @@ pub type Color = Int where 0 <= it < max_colors
 // Color c becomes trade[c]. Positions past the end of the designer's list stay as they are.
 pub type Trade = [Color; 4]
 
-pub fn is_permutation_of(trade: Trade, count: ColorCount) -> Bool {
+pub spec fn permutes(trade: Trade, count: ColorCount) -> Bool {
+  every a in 0..max_colors {
+    (a < count or trade[a] == a) and every b in 0..a { trade[a] != trade[b] }
+  }
+}
+
+fn is_permutation_of(trade: Trade, count: ColorCount) -> Bool {
+  claim result == permutes(trade, count)
+
   for color in 0..max_colors {
     if color >= count and trade[color] != color { return false }
     if trade[..color].has(trade[color]) { return false }
@@ -21,20 +29,19 @@ pub fn is_permutation_of(trade: Trade, count: ColorCount) -> Bool {
 
 // Returns every permutation of the first `count` colors, in dictionary order.
 pub fn all(count: ColorCount) -> List<Trade> {
-  colors: [Color; 4] = [0, 1, 2, 3]
-  var found = List<Trade>()
-  for a in colors {
-    for b in colors {
-      for c in colors {
-        for d in colors {
-          trade: Trade = [a, b, c, d]
-          if is_permutation_of(trade, count) { found.push(trade) }
-        }
-      }
-    }
+  claim every trade: Trade { result.has(trade) == permutes(trade, count) }
+
+  candidates = List.filled_by(256, from_digits)
+  prove every trade: Trade { candidates.has(trade) } by {
+    prove candidates[trade[0] * 64 + trade[1] * 16 + trade[2] * 4 + trade[3]] == trade
   }
 
-  found
+  candidates.filter(trade => is_permutation_of(trade, count))
+}
+
+// Reads a number's last four digits in base 4 as colors.
+fn from_digits(number: Size) -> Trade {
+  [number / 64 % 4, number / 16 % 4, number / 4 % 4, number % 4]
 }
 
 pub fn inverse(trade: Trade) -> Trade {
