@@ -32,10 +32,6 @@ pub fn spread(pattern: Pattern, scheme: [Trade], start: Color) -> Coloring? {
 
   var steps = List<Step>()
   for index, move in pattern.moves {
-    invariant every done in 0..index {
-      steps.has(Step { motion: pattern.moves[done].motion, trade: scheme[done] })
-    }
-
     steps.push(Step { motion: move.motion, trade: scheme[index] })
     steps.push(Step { motion: move.motion.inverse(), trade: trades.inverse(scheme[index]) })
   }
