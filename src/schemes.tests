@@ -1,4 +1,3 @@
-import arrays
 import ./groups { Group }
 import ./motion { Motion }
 
@@ -105,14 +104,19 @@ fn other_basic_moves(pattern: Pattern) -> List<List<Route>> {
   })
 }
 
+fn trade_along(scheme: [Trade], steps: [Size]) -> Trade {
+  var trade = keep
+  for edit color in trade { color = color_after(scheme, steps, color) }
+  trade
+}
+
 fn count_textbook_classes(schemes: [Scheme], others: [List<Route>], count: ColorCount) -> Int {
   renamings = trades.all(count)
   var classes = List.filled_by(schemes.size, i => i)
   for i, scheme in schemes {
     both_ways = scheme + scheme.map(trades.inverse)
     for other in others {
-      moved: Scheme =
-        other.map(route => arrays.map(keep, c => color_after(both_ways, route.steps, c)))
+      moved: Scheme = other.map(route => trade_along(both_ways, route.steps))
       j = schemes.find_where(known => is_renaming(known, moved, renamings))
         else panic("a scheme is missing")
       (from, to) = (classes[i], classes[j])
