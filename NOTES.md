@@ -19,3 +19,15 @@
 5. No scheme is missed, and when none exists, the command says so.
 6. The swatch shows my motif, undistorted, in the group that I asked for, with no copy missing or
    lying on another.
+
+## Other rules
+- The motif is made as large as its tile allows, with a small margin. It stays upright in the groups
+  with square tiles (p1 to cmm, and p4). In the others it's turned, in steps of 5°, to fit best.
+- A motif needs three points that aren't on one line. Its outline may cross itself.
+- Colors have to be opaque and different from each other, however they're spelled.
+- The paper is cream. If one of the colors is close to cream, it's whichever of five papers shows the
+  faintest color best.
+- A swatch is 960 pixels square, above its key. It's a sample, and its edges needn't join up.
+- The folder is made if it's missing, unless there's no scheme to save. A swatch replaces a file of
+  the same name, which depends only on the group, the number of colors and the scheme's number.
+- The list is printed once every swatch is saved. If a save fails, the earlier swatches stay.
