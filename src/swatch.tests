@@ -1,46 +1,17 @@
 // These tests read the finished pictures back, and judge them only by what's drawn.
 import ./groups { Group }
 import ./motif
-import ./paper { Spot, Transform }
+import ./picture { Picture, are_alike, are_close }
 import ./schemes
-
-data Drawn { transform: Transform, fill: Text }
 
 const inks: List<Text> = ["#d1495b", "#edae49", "#00798c", "#00065e"]
 
-fn between(text: Str, before: Str, after: Str) -> Str {
-  rest = text.cut_text(before).1 else panic("there's no {before}")
-  rest.cut_text(after).0
-}
-
-fn read_spots(text: Str) -> List<Spot> {
-  text.split(' ').map(pair => {
-    numbers = pair.split(',').map(word => word.to_float() else panic("{word} isn't a number"))
-    vec2(numbers[0], numbers[1])
-  })
-}
-
-fn read_copies(svg: Str) -> List<Drawn> {
-  between(svg, `<g id="swatch"`, "</g>").lines()[1..].map(line => {
-    columns = read_spots(between(line, "matrix(", ")"))
-    transform = Transform { x_axis: columns[0], y_axis: columns[1], shift: columns[2] }
-    Drawn { transform, fill: between(line, `fill="`, `"`) }
-  })
-}
-
-fn read_motif_middle(svg: Str) -> Spot {
-  corners = read_spots(between(svg, `points="`, `"`))
-  (corners[0] + corners[1] + corners[2]).scale(1.0 / 3.0)
-}
-
-fn pictures(group: Group, count: Int, first: Color = 0) -> List<Text> {
+fn pictures(group: Group, count: Int, first: Color = 0) -> List<Picture> {
   pattern = group.pattern()
   design = Design(motif.parse("0,0 4,1 1,3"), pattern, palette.parse(inks[..count]))
   schemes.find(pattern, count).map(scheme => {
-    design.draw(
-      coloring.spread(pattern, scheme, first) else panic("there's no coloring"),
-      "A title",
-    )
+    colored = coloring.spread(pattern, scheme, first) else panic("there's no coloring")
+    picture.parse(design.draw(colored, "A title"))
   })
 }
 
@@ -52,9 +23,9 @@ fn is_one_to_one(pairs: [(Text, Text)]) -> Bool {
 
 test "moving the picture onto itself trades its colors in the same way everywhere" {
   count = each(2..=4)
-  for svg in pictures(each(Group.all), count, each(0..count)) {
-    copies = read_copies(svg)
-    middle = read_motif_middle(svg)
+  for shown in pictures(each(Group.all), count, each(0..count)) {
+    copies = shown.copies
+    middle = shown.middle()
     places = copies.map(drawn => drawn.transform.apply(middle))
 
     // The moves that reach the copies near the middle include all the basic ones.
@@ -75,17 +46,16 @@ test "moving the picture onto itself trades its colors in the same way everywher
 
 test "every swatch shows all the colors, well inside its edges" {
   count = each(2..=4)
-  for svg in pictures(each(Group.all), count, each(0..count)) {
-    middle = read_motif_middle(svg)
-    inner =
-      read_copies(svg).filter(drawn => drawn.transform.apply(middle).max_abs_component() < 360.0)
+  for shown in pictures(each(Group.all), count, each(0..count)) {
+    middle = shown.middle()
+    inner = shown.copies.filter(drawn => drawn.transform.apply(middle).max_abs_component() < 360.0)
     expect Set.of(inner.map(drawn => drawn.fill)) == Set.of(inks[..count])
   }
 }
 
 test "no two swatches differ only by color names" {
   count = each(2..=4)
-  swatches = pictures(each(Group.all), count, each(0..count)).map(read_copies)
+  swatches = pictures(each(Group.all), count, each(0..count)).map(shown => shown.copies)
   for i, first in swatches {
     for second in swatches[..i] {
       expect first.map(drawn => drawn.transform) == second.map(drawn => drawn.transform)
@@ -95,11 +65,47 @@ test "no two swatches differ only by color names" {
 }
 
 test "the key names each move, and shows its trade" {
-  key = pictures(:p6, 3)[0].cut_text(`<g id="key"`).1 else panic("there's no key")
-  expect key.split_text("<text")[1..].map(text => between(text, ">", "<"))
-    == ["A title", "sixth turn", "lower third turn"]
+  shown = pictures(:p6, 3)[0]
+  expect shown.heading == "A title"
+  expect shown.panels.map(panel => panel.name) == ["sixth turn", "lower third turn"]
 
   (a, b, c) = (inks[0], inks[1], inks[2])
-  dots = key.split_text("<circle")[1..].map(dot => between(dot, `fill="`, `"`))
-  expect dots.join(" ") == "{a} {a} {b} {c} {c} {b} {a} {b} {b} {c} {c} {a}"
+  expect shown.panels[0].arrows == [(a, a), (b, c), (c, b)]
+  expect shown.panels[1].arrows == [(a, b), (b, c), (c, a)]
+}
+
+test "a sketch shows the first copy and the moved one, as they are on the swatch" {
+  group = each(Group.all)
+  count = each(2..=4)
+  pattern = group.pattern()
+  sheet = Paper(pattern)
+  tile = sheet.outline(pattern.tile)
+  for shown in pictures(group, count, count - 1) {
+    expect shown.panels.map(panel => panel.name) == pattern.moves.map(move => move.name)
+    for index, panel in shown.panels {
+      move = sheet.transform(pattern.moves[index].motion)
+      expect are_close(panel.sketch.first_tile, tile)
+      expect are_close(panel.sketch.moved_tile, tile.map(corner => move.apply(corner)))
+
+      [first, moved] = panel.sketch.copies else panic("a sketch has two copies")
+      expect are_alike(first.transform, sheet.transform(motion.stay))
+      expect are_alike(moved.transform, move)
+      expect first.fill == shown.color_of(first.transform)
+      expect moved.fill == shown.color_of(move)
+      expect panel.arrows.has((first.fill, moved.fill))
+    }
+  }
+}
+
+test "the sketches lie side by side, below the swatch and inside the picture" {
+  group = each(Group.all)
+  shown = pictures(group, 4)[0]
+  var previous_right = 0.0
+  for panel in shown.panels {
+    corners = panel.sketch.first_tile + panel.sketch.moved_tile
+    (low, high) = paper.bounds(corners.map(corner => panel.sketch.placement.apply(corner)))
+    expect previous_right < low.x and high.x < 960.0 and 960.0 < low.y and high.y < 1170.0
+    expect (high - low).max_abs_component() > 100.0
+    previous_right = high.x
+  }
 }

@@ -1,0 +1,99 @@
+// Reads a finished SVG back, so that tests can judge it only by what's drawn.
+import vectors { vec2 }
+import ./paper { Spot, Transform }
+
+// One copy of the motif.
+pub data Drawn { transform: Transform, fill: Text }
+
+// A key's small drawing of a move. Its tiles and copies are in the swatch's coordinates.
+pub data Sketch {
+  placement: Transform,  // This takes them to their place in the whole picture.
+  first_tile: List<Spot>,
+  moved_tile: List<Spot>,
+  copies: List<Drawn>,
+}
+
+// Each arrow leads from one dot's color to another's.
+pub data Panel { name: Text, arrows: List<(Text, Text)>, sketch: Sketch }
+
+pub data Picture { motif: List<Spot>, copies: List<Drawn>, heading: Text, panels: List<Panel> }
+
+pub fn parse(svg: Str) -> Picture {
+  key = after(svg, `<g id="key" transform="translate(`)
+
+  // A group for each panel is followed by one for its sketch.
+  groups = key.split_text(`<g transform="translate(`)
+  panels = List.filled_by(groups.size / 2, i => {
+    read_panel(groups[2 * i + 1], groups[2 * i + 2], read_shift(key))
+  })
+
+  Picture {
+    motif: read_spots(between(svg, `<polygon id="motif" points="`, `"`)),
+    copies: read_copies(between(svg, `<g id="swatch"`, "</g>")),
+    heading: read_label(key),
+    panels,
+  }
+}
+
+// Returns a spot inside the first copy.
+pub fn Picture.middle(self) -> Spot { (@motif[0] + @motif[1] + @motif[2]).scale(1.0 / 3.0) }
+
+// Returns the color of the copy that this transform draws.
+pub fn Picture.color_of(self, transform: Transform) -> Text {
+  found = @copies.first_where(drawn => are_alike(drawn.transform, transform))
+    else panic("a copy is missing")
+  found.fill
+}
+
+// The SVG's numbers have four decimal places.
+pub fn are_close(a: [Spot], b: [Spot]) -> Bool {
+  a.size == b.size and List.filled_by(a.size, i => (a[i] - b[i]).length()).all(gap => gap < 1e-4)
+}
+
+pub fn are_alike(a: Transform, b: Transform) -> Bool {
+  are_close([a.x_axis, a.y_axis, a.shift], [b.x_axis, b.y_axis, b.shift])
+}
+
+fn read_panel(panel: Str, sketch: Str, key_shift: Spot) -> Panel {
+  dots = panel.split_text("<circle")[1..].map(dot => between(dot, `fill="`, `"`))
+  tiles = sketch.split_text("<polygon")[1..].map(tile => read_spots(between(tile, `points="`, `"`)))
+  scale = read_number(between(sketch, "scale(", ")"))
+  placement = Transform {
+    x_axis: vec2(scale, 0.0),
+    y_axis: vec2(0.0, scale),
+    shift: key_shift + read_shift(panel) + read_shift(sketch),
+  }
+
+  [first_tile, moved_tile] = tiles else panic("a sketch has two tiles")
+  Panel {
+    name: read_label(panel),
+    arrows: dots.chunks(2).map(pair => (Text(pair[0]), Text(pair[1]))),
+    sketch: Sketch { placement, first_tile, moved_tile, copies: read_copies(sketch) },
+  }
+}
+
+fn read_copies(group: Str) -> List<Drawn> {
+  group.split_text("<use")[1..].map(element => {
+    columns = read_spots(between(element, "matrix(", ")"))
+    transform = Transform { x_axis: columns[0], y_axis: columns[1], shift: columns[2] }
+    Drawn { transform, fill: between(element, `fill="`, `"`) }
+  })
+}
+
+fn read_label(group: Str) -> Str { between(after(group, "<text"), ">", "<") }
+
+// The text begins just inside a `translate(`.
+fn read_shift(text: Str) -> Spot { read_spots(text.cut(')').0.replace(" ", ","))[0] }
+
+fn read_spots(text: Str) -> List<Spot> {
+  text.split(' ').map(pair => {
+    numbers = pair.split(',').map(read_number)
+    vec2(numbers[0], numbers[1])
+  })
+}
+
+fn read_number(word: Str) -> F64 { word.to_float() else panic("{word} isn't a number") }
+
+fn after(text: Str, start: Str) -> Str { text.cut_text(start).1 else panic("there's no {start}") }
+
+fn between(text: Str, start: Str, end: Str) -> Str { after(text, start).cut_text(end).0 }
