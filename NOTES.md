@@ -19,10 +19,14 @@
 5. No scheme is missed, and when none exists, the command says so.
 6. The swatch shows my motif, undistorted, in the group that I asked for, with no copy missing or
    lying on another.
+7. A swatch and its key show the scheme that's printed under its file name, and a move's name says
+   what the move does and where.
 
 ## Other rules
 - The motif is made as large as its tile allows, with a small margin. It stays upright in the groups
   with square tiles (p1 to cmm, and p4). In the others it's turned, in steps of 5°, to fit best.
+- Turns are clockwise. Words such as "left" and "lower" place a mirror or a turn's center on the
+  first copy's tile.
 - A motif needs three points that aren't on one line. Its outline may cross itself.
 - Colors have to be opaque and different from each other, however they're spelled.
 - The paper is cream. If one of the colors is close to cream, it's whichever of five papers shows the

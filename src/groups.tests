@@ -1,4 +1,8 @@
+import math { tau }
+import vectors { vec2 }
 import ./motion { stay }
+import ./paper { Paper, Spot, Transform }
+import ./picture { are_close }
 
 fn effect(pattern: Pattern, sequence: [Size]) -> Motion {
   var total = stay
@@ -82,3 +86,90 @@ test "each group's moves make the group of that name" {
 }
 
 expect Group.all.size == 17
+
+// Whether a name is true of a motion as the designer sees it, on paper, from the first tile.
+fn describes(name: Str, move: Transform, tile: [Spot]) -> Bool {
+  axes = [move.x_axis, move.y_axis]
+  match name.words().list() {
+    ["slide", ..] => are_close(axes, turned_axes(1)) and name == "slide {direction(move.shift)}"
+    ["glide", "down"] => are_close(axes, [vec2(-1.0, 0.0), vec2(0.0, 1.0)]) and move.shift.y > 1.0
+    ["diagonal", "mirror"] => is_reflection(move, tile) and move.x_axis.x.abs() < 1e-9
+    [side, "mirror"] => is_reflection(move, tile) and is_on(side, pivot(move, 2, tile), tile)
+    [fraction, "turn"] => are_close(axes, turned_axes(turns_in_circle(fraction)))
+    [side, fraction, "turn"] => {
+      times = turns_in_circle(fraction)
+      are_close(axes, turned_axes(times)) and is_on(side, pivot(move, times, tile), tile)
+    }
+    else => panic("this test doesn't know what {name} means")
+  }
+}
+
+fn turns_in_circle(fraction: Str) -> Int {
+  match fraction {
+    "half" => 2
+    "third" => 3
+    "quarter" => 4
+    "sixth" => 6
+    else => panic("this test doesn't know a {fraction} turn")
+  }
+}
+
+// Returns the x and y axes after a clockwise turn that goes so many times into a circle.
+fn turned_axes(times: Int) -> [Spot; 2] {
+  angle = tau / F64(times)
+  [vec2(angle.cos(), angle.sin()), vec2(-angle.sin(), angle.cos())]
+}
+
+fn direction(shift: Spot) -> Text {
+  var words = List<Str>()
+  if shift.y.abs() > 1e-9 {
+    words.push(if shift.y > 0.0 { "down" } else { "up" })
+  }
+
+  if shift.x.abs() > 1e-9 {
+    words.push(if shift.x > 0.0 { "right" } else { "left" })
+  }
+
+  words.join(" and ")
+}
+
+fn is_reflection(move: Transform, tile: [Spot]) -> Bool {
+  move.x_axis.cross(move.y_axis) < 0.0
+    and are_close(tile.map(corner => move.apply(move.apply(corner))), tile)
+}
+
+fn average(spots: [Spot]) -> Spot {
+  vec2(spots.sum(spot => spot.x), spots.sum(spot => spot.y)).scale(1.0 / F64(spots.size))
+}
+
+// Returns a turn's center, or the spot on a mirror that's nearest to the middle of the tile.
+fn pivot(move: Transform, times: Int, tile: [Spot]) -> Spot {
+  var visited: List<Spot> = [average(tile)]
+  for i in 1..times { visited.push(move.apply(visited[i - 1])) }
+  average(visited)
+}
+
+fn is_on(side: Str, spot: Spot, tile: [Spot]) -> Bool {
+  (low, high) = paper.bounds(tile)
+  match side {
+    "left" => (spot.x - low.x).abs() < 1e-9
+    "right" => (spot.x - high.x).abs() < 1e-9
+    "top" => (spot.y - low.y).abs() < 1e-9
+    "bottom" => (spot.y - high.y).abs() < 1e-9
+    "upper" => spot.y < average(tile).y - 1.0
+    "lower" => spot.y > average(tile).y + 1.0
+    "corner" => tile.any(corner => are_close([corner], [spot]))
+    else => panic("this test doesn't know where {side} is")
+  }
+}
+
+test "a move's name says what it does and where, and fits no other move of its group" {
+  pattern = each(Group.all).pattern()
+  sheet = Paper(pattern)
+  tile = sheet.outline(pattern.tile)
+  for named in pattern.moves {
+    fitting =
+      pattern.moves.filter(other => describes(named.name, sheet.transform(other.motion), tile))
+    expect fitting == [named]
+  }
+}

@@ -37,6 +37,16 @@ test "no copy is stretched or skewed" {
   }
 }
 
+test "a motion does the same on paper as on the grid" (x: i8, y: i8) {
+  pattern = each(Group.all).pattern()
+  sheet = Paper(pattern)
+  start = motion.point(x, y)
+  for step in pattern.motions_both_ways() {
+    on_paper = sheet.transform(step).apply(sheet.spot(start))
+    expect (on_paper - sheet.spot(step.apply(start))).length() < 1e-9
+  }
+}
+
 test "the first tile has the anchor inside it" {
   pattern = each(Group.all).pattern()
   sheet = Paper(pattern)
