@@ -1,5 +1,8 @@
 // These tests run the real main on a simulated machine.
 import server/scenarios { CommandResult, read_file, run_command, write_file }
+import ./motion
+import ./paper { Paper }
+import ./picture
 
 fn with_tool(scene: fn()) {
   scenarios.run(main, autostart: false, files: [("flag", "0,0 4,1 1,3\n")], scene)
@@ -33,6 +36,60 @@ test "saves a swatch for each scheme, and lists how it trades the colors" with s
     }
 
     expect read_file("new/out/p6-3-colors-03.svg") is none
+  })
+}
+
+const names: List<Text> = ["red", "gold", "teal", "navy"]
+const fills: List<Text> = ["#ff0000", "#ffd700", "#008080", "#000080"]
+
+// Reads a printed trade, such as "red <-> teal, gold <-> navy".
+fn read_trade(text: Str) -> trades.Trade {
+  var trade: trades.Trade = [0, 1, 2, 3]
+  if text == "no change" { return trade }
+
+  for ring in text.split_text(", ") {
+    words = ring.words().list()
+    for at in 1..words.size by 2 {
+      from = names.find(words[at - 1]) else panic("{ring} has an unknown color")
+      to = names.find(words[at + 1]) else panic("{ring} has an unknown color")
+      trade[from] = to
+      if words[at] == "<->" { trade[to] = from }
+    }
+  }
+
+  trade
+}
+
+test "each saved swatch and its key show the scheme that's printed under its name" with scenarios {
+  group = each(Group.all)
+  count = each(2..=4)
+  first = each(0..count)
+  pattern = group.pattern()
+  sheet = Paper(pattern)
+  with_tool(() => {
+    result =
+      run_command("flag {group.name} {names[..count].join(" ")} -o out --first {names[first]}")
+    expect result.exit_code == 0 and result.stderr == ""
+
+    sections = result.stdout.split_text("\n\n")[1..].map(section => section.lines())
+    printed =
+      sections.map(lines => lines[1..].map(line => read_trade(line.cut_text(": ").1 else "")))
+    expect printed == schemes.find(pattern, count)
+    expect result.stdout.starts_with("No scheme exists") == printed.is_empty()
+
+    for number, lines in sections {
+      shown = picture.parse(saved("out/{lines[0]}"))
+      expect shown.title == "{group.name} in {count} colors, scheme {number + 1} of {printed.size}"
+      expect shown.heading == shown.title
+      expect shown.color_of(sheet.transform(motion.stay)) == fills[first]
+      for index, move in pattern.moves {
+        arrows =
+          List.filled_by(count, color => (fills[color], fills[printed[number][index][color]]))
+        expect lines[index + 1].starts_with("  {move.name}: ")
+        expect shown.panels[index].name == move.name and shown.panels[index].arrows == arrows
+        expect Set.of(shown.color_pairs(sheet.transform(move.motion))) == Set.of(arrows)
+      }
+    }
   })
 }
 

@@ -16,7 +16,13 @@ pub data Sketch {
 // Each arrow leads from one dot's color to another's.
 pub data Panel { name: Text, arrows: List<(Text, Text)>, sketch: Sketch }
 
-pub data Picture { motif: List<Spot>, copies: List<Drawn>, heading: Text, panels: List<Panel> }
+pub data Picture {
+  title: Text,
+  motif: List<Spot>,
+  copies: List<Drawn>,
+  heading: Text,
+  panels: List<Panel>,
+}
 
 pub fn parse(svg: Str) -> Picture {
   key = after(svg, `<g id="key" transform="translate(`)
@@ -28,6 +34,7 @@ pub fn parse(svg: Str) -> Picture {
   })
 
   Picture {
+    title: between(svg, "<title>", "</title>"),
     motif: read_spots(between(svg, `<polygon id="motif" points="`, `"`)),
     copies: read_copies(between(svg, `<g id="swatch"`, "</g>")),
     heading: read_label(key),
@@ -43,6 +50,21 @@ pub fn Picture.color_of(self, transform: Transform) -> Text {
   found = @copies.first_where(drawn => are_alike(drawn.transform, transform))
     else panic("a copy is missing")
   found.fill
+}
+
+// Moves the picture onto itself, and pairs each copy's color with that of the copy that it lands
+// on. A copy that's moved off the swatch is left out.
+pub fn Picture.color_pairs(self, move: Transform) -> List<(Text, Text)> {
+  places = @copies.map(drawn => drawn.transform.apply(@middle()))
+  var pairs = List<(Text, Text)>()
+  for i, place in places {
+    moved = move.apply(place)
+    if moved.max_abs_component() > 470.0 { continue }
+    j = places.find_where(other => (other - moved).length() < 0.1) else panic("a copy is missing")
+    pairs.push((@copies[i].fill, @copies[j].fill))
+  }
+
+  pairs
 }
 
 // The SVG's numbers have four decimal places.

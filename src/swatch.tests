@@ -24,21 +24,11 @@ fn is_one_to_one(pairs: [(Text, Text)]) -> Bool {
 test "moving the picture onto itself trades its colors in the same way everywhere" {
   count = each(2..=4)
   for shown in pictures(each(Group.all), count, each(0..count)) {
-    copies = shown.copies
-    middle = shown.middle()
-    places = copies.map(drawn => drawn.transform.apply(middle))
-
     // The moves that reach the copies near the middle include all the basic ones.
-    for move in copies.filter(drawn => drawn.transform.apply(middle).length() < 220.0) {
-      var pairs = List<(Text, Text)>()
-      for i, place in places {
-        moved = move.transform.apply(place)
-        if moved.max_abs_component() > 470.0 { continue }
-        j = places.find_where(other => (other - moved).length() < 0.1)
-          else panic("a copy is missing")
-        pairs.push((copies[i].fill, copies[j].fill))
-      }
-
+    for move in shown.copies.filter(
+      drawn => drawn.transform.apply(shown.middle()).length() < 220.0
+    ) {
+      pairs = shown.color_pairs(move.transform)
       expect pairs.size > 50 and is_one_to_one(pairs)
     }
   }
