@@ -1,4 +1,5 @@
 // These tests run the real main on a simulated machine.
+import vectors { vec2 }
 import server/scenarios { CommandResult, read_file, run_command, write_file }
 import ./motion
 import ./paper { Paper }
@@ -90,6 +91,17 @@ test "each saved swatch and its key show the scheme that's printed under its nam
         expect Set.of(shown.color_pairs(sheet.transform(move.motion))) == Set.of(arrows)
       }
     }
+  })
+}
+
+test "a saved swatch shows the polygon in the motif's file" with scenarios {
+  with_tool(() => {
+    write_file("arrow", "# An arrow\n0,1 5,1 5,0\n8,2  # its tip\n5,4 0,2.5\n")
+    expect run_command("arrow pg red gold -o out").exit_code == 0
+
+    arrow = [(0.0, 1.0), (5.0, 1.0), (5.0, 0.0), (8.0, 2.0), (5.0, 4.0), (0.0, 2.5)]
+    shown = picture.parse(saved("out/pg-2-colors-01.svg"))
+    expect shown.expect_shape(arrow.map(((x, y)) => vec2(x, y))) == 0.0
   })
 }
 

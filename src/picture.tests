@@ -45,6 +45,22 @@ pub fn parse(svg: Str) -> Picture {
 // Returns a spot inside the first copy.
 pub fn Picture.middle(self) -> Spot { (@motif[0] + @motif[1] + @motif[2]).scale(1.0 / 3.0) }
 
+// Expects the motif to be this polygon, corner for corner, after a slide, a turn and a change of
+// size. Returns that turn, in degrees.
+pub fn Picture.expect_shape(self, polygon: [Spot]) -> F64 {
+  expect @motif.size == polygon.size
+
+  // The first corner and the one that's farthest from it settle where all the others belong.
+  far = polygon.find_max_by(corner => (corner - polygon[0]).length()) else panic("no corners")
+  (given, drawn) = (polygon[far] - polygon[0], @motif[far] - @motif[0])
+  turn = vec2(given.dot(drawn), given.cross(drawn)).scale(1.0 / given.length_squared())
+  for i, corner in polygon {
+    expect (@motif[0] + (corner - polygon[0]).rotate(turn) - @motif[i]).length() < 1e-3
+  }
+
+  turn.y.atan2(turn.x).to_degrees()
+}
+
 // Returns the color of the copy that this transform draws.
 pub fn Picture.color_of(self, transform: Transform) -> Text {
   found = @copies.first_where(drawn => are_alike(drawn.transform, transform))

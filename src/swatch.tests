@@ -1,6 +1,7 @@
 // These tests read the finished pictures back, and judge them only by what's drawn.
 import ./groups { Group }
 import ./motif
+import ./paper { Spot }
 import ./picture { Picture, are_alike, are_close }
 import ./schemes
 
@@ -13,6 +14,15 @@ fn pictures(group: Group, count: Int, first: Color = 0) -> List<Picture> {
     colored = coloring.spread(pattern, scheme, first) else panic("there's no coloring")
     picture.parse(design.draw(colored, "A title"))
   })
+}
+
+// Returns the first swatch that has the fewest colors.
+fn first_picture(drawn: Motif, group: Group) -> Picture {
+  pattern = group.pattern()
+  count = if group == :p3 { 3 } else { 2 }
+  colored =
+    coloring.spread(pattern, schemes.find(pattern, count)[0], 0) else panic("there's no coloring")
+  picture.parse(Design(drawn, pattern, palette.parse(inks[..count])).draw(colored, "A title"))
 }
 
 // Whether the pairs never match one color with two others, in either direction.
@@ -51,6 +61,56 @@ test "no two swatches differ only by color names" {
       expect first.map(drawn => drawn.transform) == second.map(drawn => drawn.transform)
       expect not is_one_to_one(List.filled_by(first.size, k => (first[k].fill, second[k].fill)))
     }
+  }
+}
+
+const upright_groups: List<Group> = [:p1, :p2, :pm, :pg, :cm, :pmm, :pmg, :pgg, :cmm, :p4]
+
+fn expect_motif_shown(polygon: [Spot], drawn: Motif, group: Group) {
+  shown = first_picture(drawn, group)
+  degrees = shown.expect_shape(polygon)
+  allowed = if upright_groups.has(group) { 0.0 } else { (degrees / 5.0).round() * 5.0 }
+  expect (degrees - allowed).abs() < 0.01
+
+  // It keeps clear of each edge of the tile that the key draws, and comes right up to at least two.
+  tile = shown.panels[0].sketch.first_tile
+  gaps = List.filled_by(tile.size, i => {
+    edge = tile[(i + 1) % tile.size] - tile[i]
+    shown.motif.map(corner => edge.cross(corner - tile[i]) / edge.length()).min()
+      else panic("no corners")
+  })
+
+  expect gaps.all(gap => gap > 1.999)
+  expect gaps.count(gap => gap < 2.001) >= 2
+}
+
+fn motif_text(polygon: [Spot]) -> Text { polygon.map(corner => "{corner.x},{corner.y}").join(" ") }
+
+test "the swatch shows the designer's polygon, undistorted and inside its tile" {
+  polygon: List<Spot> = each(
+    [vec2(0.0, 0.0), vec2(4.0, 1.0), vec2(1.0, 3.0)],
+    // It crosses itself.
+    [vec2(-7.5, 100.0), vec2(-6.0, 109.0), vec2(-7.0, 109.5), vec2(-6.25, 101.0)],
+    [vec2(0.0, 0.0), vec2(1.0, 0.0), vec2(0.0, 1e-8)],
+  )
+  expect_motif_shown(polygon, motif.parse(motif_text(polygon)), each(Group.all))
+}
+
+test "the swatch shows any polygon that way" (group: Group, points: List<(i8, i8)>) {
+  polygon = points.map(((x, y)) => vec2(F64(x), F64(y)))
+  drawn = motif.parse(motif_text(polygon)) catch :too_few_points | :flat { return }
+  expect_motif_shown(polygon, drawn, group)
+}
+
+// paper.tests shows that these tiles cover the swatch once.
+test "each tile on the swatch has one copy, which is moved as the tile is" {
+  group = each(Group.all)
+  sheet = Paper(group.pattern())
+  tiles = sheet.visible_tiles(group.pattern())
+  copies = first_picture(motif.parse("0,0 4,1 1,3"), group).copies
+  expect copies.size == tiles.size
+  for tile in tiles {
+    expect copies.count(drawn => are_alike(drawn.transform, sheet.transform(tile))) == 1
   }
 }
 
