@@ -3,7 +3,7 @@ import vectors { vec2 }
 import ./paper { Spot, Transform }
 
 // One copy of the motif.
-pub data Drawn { transform: Transform, fill: Text }
+pub data Drawn { transform: Transform, fill: Text, stroke: Text }
 
 // A key's small drawing of a move. Its tiles and copies are in the swatch's coordinates.
 pub data Sketch {
@@ -18,6 +18,8 @@ pub data Panel { name: Text, arrows: List<(Text, Text)>, sketch: Sketch }
 
 pub data Picture {
   title: Text,
+  background: Text,
+  pen: Text,  // This is the color of the key's lettering.
   motif: List<Spot>,
   copies: List<Drawn>,
   heading: Text,
@@ -35,6 +37,8 @@ pub fn parse(svg: Str) -> Picture {
 
   Picture {
     title: between(svg, "<title>", "</title>"),
+    background: between(after(svg, "</defs>"), `fill="`, `"`),
+    pen: between(key, `fill="`, `"`),
     motif: read_spots(between(svg, `<polygon id="motif" points="`, `"`)),
     copies: read_copies(between(svg, `<g id="swatch"`, "</g>")),
     heading: read_label(key),
@@ -114,7 +118,11 @@ fn read_copies(group: Str) -> List<Drawn> {
   group.split_text("<use")[1..].map(element => {
     columns = read_spots(between(element, "matrix(", ")"))
     transform = Transform { x_axis: columns[0], y_axis: columns[1], shift: columns[2] }
-    Drawn { transform, fill: between(element, `fill="`, `"`) }
+    Drawn {
+      transform,
+      fill: between(element, `fill="`, `"`),
+      stroke: between(element, `stroke="`, `"`),
+    }
   })
 }
 

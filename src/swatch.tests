@@ -1,4 +1,5 @@
 // These tests read the finished pictures back, and judge them only by what's drawn.
+import vectors { vec3 }
 import ./groups { Group }
 import ./motif
 import ./paper { Spot }
@@ -16,13 +17,16 @@ fn pictures(group: Group, count: Int, first: Color = 0) -> List<Picture> {
   })
 }
 
-// Returns the first swatch that has the fewest colors.
-fn first_picture(drawn: Motif, group: Group) -> Picture {
+fn first_swatch(drawn: Motif, group: Group, names: [Text]) -> Text {
   pattern = group.pattern()
-  count = if group == :p3 { 3 } else { 2 }
-  colored =
-    coloring.spread(pattern, schemes.find(pattern, count)[0], 0) else panic("there's no coloring")
-  picture.parse(Design(drawn, pattern, palette.parse(inks[..count])).draw(colored, "A title"))
+  colored = coloring.spread(pattern, schemes.find(pattern, names.size)[0], 0)
+    else panic("there's no coloring")
+  Design(drawn, pattern, palette.parse(names)).draw(colored, "A title")
+}
+
+// This uses as few colors as the group allows, which is quickest.
+fn first_picture(drawn: Motif, group: Group) -> Picture {
+  picture.parse(first_swatch(drawn, group, inks[..if group == :p3 { 3 } else { 2 }]))
 }
 
 // Whether the pairs never match one color with two others, in either direction.
@@ -62,6 +66,64 @@ test "no two swatches differ only by color names" {
       expect not is_one_to_one(List.filled_by(first.size, k => (first[k].fill, second[k].fill)))
     }
   }
+}
+
+// Returns how different two colors look, where black and white are 1 apart.
+fn contrast(a: Str, b: Str) -> F64 {
+  first = (colors.parse(a) else panic("{a} isn't a color")).to_oklab()
+  second = (colors.parse(b) else panic("{b} isn't a color")).to_oklab()
+  vec3(first.0 - second.0, first.1 - second.1, first.2 - second.2).length()
+}
+
+const papers: List<Text> = ["#fbf6ea", "#161a26", "#7d6245", "#9fb4c4", "#2f3fb0"]
+
+fn expect_all_visible(names: [Text]) {
+  shown = picture.parse(first_swatch(motif.parse("0,0 4,1 1,3"), :p1, names))
+  expect Set.of(shown.copies.map(drawn => drawn.fill)) == Set.of(names)
+  expect shown.copies.all(drawn => drawn.stroke == drawn.fill)
+  expect names.all(name => contrast(name, shown.background) >= 0.1)
+  expect contrast(shown.pen, shown.background) >= 0.4
+
+  expect papers.has(shown.background)
+  expect (shown.background == papers[0]) == names.all(name => contrast(name, papers[0]) >= 0.1)
+}
+
+test "every color shows on the paper, even if the colors are those of the papers" {
+  names = papers.filter(_ => each(false, true))
+  if 2 <= names.size <= 4 { expect_all_visible(names) }
+}
+
+type Channels = List<(u8, u8, u8)> where 1 <= it.size <= 3
+
+// Generated colors are seldom close to cream, so the first color is chosen by hand.
+test "any colors show on the paper" (others: Channels) {
+  var names: List<Text> = [each("#fbf6ea", "#ffffff", "#e8dcc0", "#d1495b")]
+  for (red, green, blue) in others { _ = names.push_unique(hex(colors.rgb(red, green, blue))) }
+  if names.size >= 2 { expect_all_visible(names) }
+}
+
+// The other tests read numbers and colors from the SVG, and take for granted what's checked here:
+// that each copy is the motif, on top of the paper, with nothing to cover it, move it or cut it
+// off.
+test "the copies are drawn on the paper, in a square above the key" {
+  svg = first_swatch(motif.parse("0,0 4,0 0,2"), :p1, ["red", "navy"])
+  lines = svg.lines()
+  expected_start = """
+    <svg xmlns="http://www.w3.org/2000/svg" xmlns:xlink="http://www.w3.org/1999/xlink" width="960" height="1170" viewBox="0 0 960 1170">
+    <title>A title</title>
+    <defs>
+    <polygon id="motif" points="2,21 78,21 2,59" stroke-linejoin="round"/>
+    <clipPath id="edge"><rect x="-480" y="-480" width="960" height="960"/></clipPath>
+    </defs>
+    <rect width="100%" height="100%" fill="#fbf6ea"/>
+    <g id="swatch" transform="translate(480 480)" clip-path="url(#edge)">
+    <use xlink:href="#motif" transform="matrix(1,0 0,1 0,0)" fill="#ff0000" stroke="#ff0000"/>
+    """
+  expect lines[..9].join("\n") == expected_start
+
+  end = lines.find("</g>") else panic("the swatch has no end")
+  expect lines[8..end].all(line => line.starts_with(`<use xlink:href="#motif" `))
+  expect lines[end + 1].starts_with(`<g id="key" transform="translate(24 960)" `)
 }
 
 const upright_groups: List<Group> = [:p1, :p2, :pm, :pg, :cm, :pmm, :pmg, :pgg, :cmm, :p4]
