@@ -130,6 +130,11 @@ test "refuses a wrong group or wrong colors" with scenarios {
     expect run_command("flag p5 red gold -o out").exit_code == 2
     expect run_command("flag p1 red -o out") == refusal("expected two to four colors, but got 1")
     expect run_command("flag p1 red #f00 -o out") == refusal("red and #f00 are the same color")
+    expect run_command("flag p1 red transparent -o out") == refusal("transparent isn't opaque")
+
+    unknown = refusal("bleu isn't a color. Use a CSS color, such as teal or '#e4572e'")
+    expect run_command("flag p1 red bleu -o out") == unknown
+    expect run_command("flag p1 red gold -o out --first bleu") == unknown
   })
 }
 
@@ -139,6 +144,49 @@ test "refuses a missing or damaged motif" with scenarios {
     write_file("bird", "0,0\n4,l 1,3")
     expect run_command("bird p1 red gold -o out")
       == refusal("bird: line 2: expected a number, but got l")
+  })
+}
+
+test "refuses points that don't make a polygon" with scenarios {
+  (points, message) = each(
+    ("0,0 4,1 1", "the last point has an x but no y"),
+    ("0,0 4,1", "a motif needs at least three points"),
+    ("0,0 4,1 8,2", "the points are all on one line"),
+  )
+  with_tool(() => {
+    write_file("bird", points)
+    expect run_command("bird p1 red gold -o out") == refusal("bird: {message}")
+  })
+}
+
+test "replaces swatches of the same names, and leaves other files alone" with scenarios {
+  with_tool(() => {
+    write_file("out/notes.txt", "for the printer")
+    for command in [
+      "p1 red gold teal -o out",
+      "p1 red gold -o out",
+      "p1 teal navy -o out",
+      "p1 teal navy -o fresh",
+    ] {
+      expect run_command("flag {command}").exit_code == 0
+    }
+
+    for number in 1..=3 {
+      expect saved("out/p1-2-colors-0{number}.svg") == saved("fresh/p1-2-colors-0{number}.svg")
+    }
+
+    expect saved("out/p1-3-colors-01.svg").contains("#ffd700")
+    expect saved("out/notes.txt") == "for the printer"
+  })
+}
+
+test "if a later save fails, the earlier swatches stay and no list is printed" with scenarios {
+  with_tool(() => {
+    write_file("out/p1-2-colors-02.svg/in-the-way", "")
+    result = run_command("flag p1 red gold -o out")
+    expect result.exit_code == 3 and result.stdout == ""
+    expect result.stderr.starts_with("trade-places: out/p1-2-colors-02.svg: ")
+    expect saved("out/p1-2-colors-01.svg").ends_with("</svg>\n")
   })
 }
 
