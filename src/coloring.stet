@@ -1,6 +1,6 @@
 // Gives every copy in the endless pattern its color.
 import ./groups { Pattern }
-import ./motion { Motion, Point, point }
+import ./motion { Motion, Place, Point, moved, place_of, point }
 import ./trades { Color, Trade }
 
 // This point is inside every group's first tile, so a copy is known by where it has its anchor.
@@ -43,7 +43,7 @@ pub fn spread(pattern: Pattern, scheme: [Trade], start: Color) -> Coloring? {
 
 // Returns none if no copy has its anchor there.
 pub fn Coloring.color_at(self, place: Point) -> Color? {
-  claim result == color_in(@colors, (place.x, place.y))
+  claim result == color_in(@colors, place_of(place))
 
   @colors.get(wrap(place))
 }
@@ -78,24 +78,20 @@ fn is_consistent(colors: Map<Point, Color>, steps: [Step]) -> Bool {
 
 // The rest of this file is about the endless plane, where coordinates have no limit.
 
-spec fn moved(m: Motion, place: (Int, Int)) -> (Int, Int) {
-  (m.xx * place.0 + m.xy * place.1 + m.shift.x, m.yx * place.0 + m.yy * place.1 + m.shift.y)
-}
-
-spec fn color_in(colors: Map<Point, Color>, place: (Int, Int)) -> Color? {
-  colors.get(Point { x: place.0.floor_mod(period), y: place.1.floor_mod(period) })
+spec fn color_in(colors: Map<Point, Color>, place: Place) -> Color? {
+  colors.get(Point { x: place.x.floor_mod(period), y: place.y.floor_mod(period) })
 }
 
 // Whether each step takes each copy in the stored period to one that has the traded color.
 spec fn agrees(colors: Map<Point, Color>, steps: [Step]) -> Bool {
   every place, color in colors {
     every step in steps {
-      color_in(colors, moved(step.motion, (place.x, place.y))) == step.trade[color]
+      color_in(colors, moved(step.motion, place_of(place))) == step.trade[color]
     }
   }
 }
 
-spec fn place_after(route: [Step], start: (Int, Int)) -> (Int, Int) {
+spec fn place_after(route: [Step], start: Place) -> Place {
   last = route.last() else return start
   moved(last.motion, place_after(route[..route.size - 1], start))
 }
@@ -106,19 +102,19 @@ spec fn color_after(route: [Step], start: Color) -> Color {
 }
 
 // Every step trades the colors in the same way all over the plane.
-proof fn step_trades_everywhere(colored: Coloring, step: Step, place: (Int, Int), color: Color) {
+proof fn step_trades_everywhere(colored: Coloring, step: Step, place: Place, color: Color) {
   require colored.steps.has(step), color_in(colored.colors, place) == color
   claim color_in(colored.colors, moved(step.motion, place)) == step.trade[color]
 
-  spec near = (place.0.floor_mod(period), place.1.floor_mod(period))
-  prove moved(step.motion, place).0.floor_mod(period)
-    == moved(step.motion, near).0.floor_mod(period)
-  prove moved(step.motion, place).1.floor_mod(period)
-    == moved(step.motion, near).1.floor_mod(period)
+  spec near = Place { x: place.x.floor_mod(period), y: place.y.floor_mod(period) }
+  prove moved(step.motion, place).x.floor_mod(period)
+    == moved(step.motion, near).x.floor_mod(period)
+  prove moved(step.motion, place).y.floor_mod(period)
+    == moved(step.motion, near).y.floor_mod(period)
 }
 
 // The copy at the end of any route has the color that the trades along it give.
-pub proof fn route_gives_color(colored: Coloring, route: [Step], start: (Int, Int), color: Color) {
+pub proof fn route_gives_color(colored: Coloring, route: [Step], start: Place, color: Color) {
   require every step in route { colored.steps.has(step) }
   require color_in(colored.colors, start) == color
   claim color_in(colored.colors, place_after(route, start)) == color_after(route, color)
@@ -131,13 +127,7 @@ pub proof fn route_gives_color(colored: Coloring, route: [Step], start: (Int, In
 }
 
 // A copy gets the same color whichever sequence of moves reaches it.
-pub proof fn routes_agree(
-  colored: Coloring,
-  a: [Step],
-  b: [Step],
-  start: (Int, Int),
-  color: Color,
-) {
+pub proof fn routes_agree(colored: Coloring, a: [Step], b: [Step], start: Place, color: Color) {
   require every step in a { colored.steps.has(step) }
   require every step in b { colored.steps.has(step) }
   require color_in(colored.colors, start) == color

@@ -44,7 +44,15 @@ fn from_digits(number: Size) -> Trade {
   [number / 64 % 4, number / 16 % 4, number / 4 % 4, number % 4]
 }
 
+// Whether each of two trades gives every color back after the other.
+pub spec fn are_opposite(a: Trade, b: Trade) -> Bool {
+  every color in 0..max_colors { b[a[color]] == color and a[b[color]] == color }
+}
+
 pub fn inverse(trade: Trade) -> Trade {
+  require is_permutation_of(trade, max_colors)
+  claim are_opposite(trade, result)
+
   var undone: Trade = [0; 4]
   for color, traded in trade { undone[traded] = color }
   undone
