@@ -19,16 +19,13 @@ pub type Coloring {
   colors: Map<Point, Color>,  // This has one period of the pattern, by each copy's anchor.
 }
   claim agrees(@colors, @steps)
+  claim goes_both_ways(@steps, @scheme)
 
 // Colors the first copy with `start`, and spreads the colors from there by the scheme's trades.
 // Returns none if two sequences of moves would give one copy different colors.
 pub fn spread(pattern: Pattern, scheme: [Trade], start: Color) -> Coloring? {
   require scheme.size == pattern.moves.size
-  claim if result is some(colored) {
-    colored.color_at(anchor) == start and every index, move in pattern.moves {
-      colored.steps.has(Step { motion: move.motion, trade: scheme[index] })
-    }
-  }
+  claim if result is some(colored) { is_spread_from(colored, pattern, scheme, start) }
 
   var steps = List<Step>()
   for index, move in pattern.moves {
@@ -69,7 +66,7 @@ fn first_colors(steps: [Step], start: Color) -> Map<Point, Color> {
 }
 
 fn is_consistent(colors: Map<Point, Color>, steps: [Step]) -> Bool {
-  claim if result { agrees(colors, steps) }
+  claim result == agrees(colors, steps)
 
   colors.all((place, color) => {
     steps.all(step => colors.get(wrap(step.motion.apply(place))) == step.trade[color])
@@ -89,6 +86,26 @@ spec fn agrees(colors: Map<Point, Color>, steps: [Step]) -> Bool {
       color_in(colors, moved(step.motion, place_of(place))) == step.trade[color]
     }
   }
+}
+
+// Whether the steps are, for each of the scheme's trades, one that makes it and one that undoes
+// that.
+spec fn goes_both_ways(steps: [Step], scheme: [Trade]) -> Bool {
+  steps.size == 2 * scheme.size and every index in 0..scheme.size {
+    steps[2 * index].trade == scheme[index] and undoes(steps[2 * index + 1], steps[2 * index])
+  }
+}
+
+spec fn undoes(back: Step, forward: Step) -> Bool {
+  motion.are_opposite(forward.motion, back.motion)
+    and trades.are_opposite(forward.trade, back.trade)
+}
+
+spec fn is_spread_from(colored: Coloring, pattern: Pattern, scheme: [Trade], start: Color) -> Bool {
+  colored.scheme == scheme
+    and color_in(colored.colors, place_of(anchor)) == start
+    and colored.steps.size == 2 * pattern.moves.size
+    and every index, move in pattern.moves { colored.steps[2 * index].motion == move.motion }
 }
 
 spec fn place_after(route: [Step], start: Place) -> Place {
@@ -111,6 +128,26 @@ proof fn step_trades_everywhere(colored: Coloring, step: Step, place: Place, col
     == moved(step.motion, near).x.floor_mod(period)
   prove moved(step.motion, place).y.floor_mod(period)
     == moved(step.motion, near).y.floor_mod(period)
+}
+
+// All over the plane, a basic move takes each copy to one whose color is traded as the scheme says.
+// And each copy of that traded color comes from one of the original color, so the move's inverse
+// trades them back.
+pub proof fn move_trades_both_ways(colored: Coloring, index: Size, place: Place, color: Color) {
+  require index < colored.scheme.size
+  claim (color_in(colored.colors, place) == color)
+    == (color_in(colored.colors, moved(colored.steps[2 * index].motion, place))
+      == colored.scheme[index][color])
+
+  spec forward = colored.steps[2 * index]
+  spec back = colored.steps[2 * index + 1]
+  if color_in(colored.colors, place) == color {
+    step_trades_everywhere(colored, forward, place, color)
+  }
+
+  if color_in(colored.colors, moved(forward.motion, place)) == forward.trade[color] {
+    step_trades_everywhere(colored, back, moved(forward.motion, place), forward.trade[color])
+  }
 }
 
 // The copy at the end of any route has the color that the trades along it give.
