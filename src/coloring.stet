@@ -1,7 +1,10 @@
 // Gives every copy in the endless pattern its color.
+part proofs/coloring
+
 import ./groups { Pattern }
 import ./motion { Motion, Place, Point, moved, place_of, point }
-import ./trades { Color, Trade }
+import ./schemes { is_valid, traded }
+import ./trades { Color, ColorCount, Trade }
 
 // This point is inside every group's first tile, so a copy is known by where it has its anchor.
 pub const anchor = point(4, 1)
@@ -106,71 +109,4 @@ spec fn is_spread_from(colored: Coloring, pattern: Pattern, scheme: [Trade], sta
     and color_in(colored.colors, place_of(anchor)) == start
     and colored.steps.size == 2 * pattern.moves.size
     and every index, move in pattern.moves { colored.steps[2 * index].motion == move.motion }
-}
-
-spec fn place_after(route: [Step], start: Place) -> Place {
-  last = route.last() else return start
-  moved(last.motion, place_after(route[..route.size - 1], start))
-}
-
-spec fn color_after(route: [Step], start: Color) -> Color {
-  last = route.last() else return start
-  last.trade[color_after(route[..route.size - 1], start)]
-}
-
-// Every step trades the colors in the same way all over the plane.
-proof fn step_trades_everywhere(colored: Coloring, step: Step, place: Place, color: Color) {
-  require colored.steps.has(step), color_in(colored.colors, place) == color
-  claim color_in(colored.colors, moved(step.motion, place)) == step.trade[color]
-
-  spec near = Place { x: place.x.floor_mod(period), y: place.y.floor_mod(period) }
-  prove moved(step.motion, place).x.floor_mod(period)
-    == moved(step.motion, near).x.floor_mod(period)
-  prove moved(step.motion, place).y.floor_mod(period)
-    == moved(step.motion, near).y.floor_mod(period)
-}
-
-// All over the plane, a basic move takes each copy to one whose color is traded as the scheme says.
-// And each copy of that traded color comes from one of the original color, so the move's inverse
-// trades them back.
-pub proof fn move_trades_both_ways(colored: Coloring, index: Size, place: Place, color: Color) {
-  require index < colored.scheme.size
-  claim (color_in(colored.colors, place) == color)
-    == (color_in(colored.colors, moved(colored.steps[2 * index].motion, place))
-      == colored.scheme[index][color])
-
-  spec forward = colored.steps[2 * index]
-  spec back = colored.steps[2 * index + 1]
-  if color_in(colored.colors, place) == color {
-    step_trades_everywhere(colored, forward, place, color)
-  }
-
-  if color_in(colored.colors, moved(forward.motion, place)) == forward.trade[color] {
-    step_trades_everywhere(colored, back, moved(forward.motion, place), forward.trade[color])
-  }
-}
-
-// The copy at the end of any route has the color that the trades along it give.
-pub proof fn route_gives_color(colored: Coloring, route: [Step], start: Place, color: Color) {
-  require every step in route { colored.steps.has(step) }
-  require color_in(colored.colors, start) == color
-  claim color_in(colored.colors, place_after(route, start)) == color_after(route, color)
-
-  if route.last() is some(last) {
-    spec before = route[..route.size - 1]
-    route_gives_color(colored, before, start, color)
-    step_trades_everywhere(colored, last, place_after(before, start), color_after(before, color))
-  }
-}
-
-// A copy gets the same color whichever sequence of moves reaches it.
-pub proof fn routes_agree(colored: Coloring, a: [Step], b: [Step], start: Place, color: Color) {
-  require every step in a { colored.steps.has(step) }
-  require every step in b { colored.steps.has(step) }
-  require color_in(colored.colors, start) == color
-  require place_after(a, start) == place_after(b, start)
-  claim color_after(a, color) == color_after(b, color)
-
-  route_gives_color(colored, a, start, color)
-  route_gives_color(colored, b, start, color)
 }

@@ -139,7 +139,7 @@ fn renames(names: Trade, a: [Trade], b: [Trade]) -> Bool {
 
 // The rest of this file says what the claims above mean.
 
-spec fn is_valid(scheme: [Trade], pattern: Pattern, count: ColorCount) -> Bool {
+pub spec fn is_valid(scheme: [Trade], pattern: Pattern, count: ColorCount) -> Bool {
   scheme.size == pattern.moves.size
     and (every trade in scheme { permutes(trade, count) })
     and obeys(scheme, pattern.rules)
@@ -147,7 +147,7 @@ spec fn is_valid(scheme: [Trade], pattern: Pattern, count: ColorCount) -> Bool {
 }
 
 // Returns what a color becomes after a sequence of moves.
-spec fn traded(scheme: [Trade], moves: [Size], start: Color) -> Color {
+pub spec fn traded(scheme: [Trade], moves: [Size], start: Color) -> Color {
   last = moves.last() else return start
   before = traded(scheme, moves[..moves.size - 1], start)
   if last < scheme.size { scheme[last][before] } else { before }
@@ -162,7 +162,7 @@ spec fn obeys(scheme: [Trade], rules: [Rule]) -> Bool {
 }
 
 // Unlike a plain list, this has no limit on its length.
-spec data Sequence { moves: List<Size> }
+pub spec data Sequence { moves: List<Size> }
 
 spec fn reaches(scheme: [Trade], color: Int) -> Bool {
   any sequence: Sequence { traded(scheme, sequence.moves, 0) == color }

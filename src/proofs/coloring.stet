@@ -1,0 +1,126 @@
+// Proves what a coloring is like on the endless plane.
+part of coloring
+
+spec fn place_after(route: [Step], start: Place) -> Place {
+  last = route.last() else return start
+  moved(last.motion, place_after(route[..route.size - 1], start))
+}
+
+spec fn color_after(route: [Step], start: Color) -> Color {
+  last = route.last() else return start
+  last.trade[color_after(route[..route.size - 1], start)]
+}
+
+// Every step trades the colors in the same way all over the plane.
+proof fn step_trades_everywhere(colored: Coloring, step: Step, place: Place, color: Color) {
+  require colored.steps.has(step), color_in(colored.colors, place) == color
+  claim color_in(colored.colors, moved(step.motion, place)) == step.trade[color]
+
+  spec near = Place { x: place.x.floor_mod(period), y: place.y.floor_mod(period) }
+  prove moved(step.motion, place).x.floor_mod(period)
+    == moved(step.motion, near).x.floor_mod(period)
+  prove moved(step.motion, place).y.floor_mod(period)
+    == moved(step.motion, near).y.floor_mod(period)
+}
+
+// All over the plane, a basic move takes each copy to one whose color is traded as the scheme says.
+// And each copy of that traded color comes from one of the original color, so the move's inverse
+// trades them back.
+pub proof fn move_trades_both_ways(colored: Coloring, index: Size, place: Place, color: Color) {
+  require index < colored.scheme.size
+  claim (color_in(colored.colors, place) == color)
+    == (color_in(colored.colors, moved(colored.steps[2 * index].motion, place))
+      == colored.scheme[index][color])
+
+  spec forward = colored.steps[2 * index]
+  spec back = colored.steps[2 * index + 1]
+  if color_in(colored.colors, place) == color {
+    step_trades_everywhere(colored, forward, place, color)
+  }
+
+  if color_in(colored.colors, moved(forward.motion, place)) == forward.trade[color] {
+    step_trades_everywhere(colored, back, moved(forward.motion, place), forward.trade[color])
+  }
+}
+
+// The copy at the end of any route has the color that the trades along it give.
+pub proof fn route_gives_color(colored: Coloring, route: [Step], start: Place, color: Color) {
+  require every step in route { colored.steps.has(step) }
+  require color_in(colored.colors, start) == color
+  claim color_in(colored.colors, place_after(route, start)) == color_after(route, color)
+
+  if route.last() is some(last) {
+    spec before = route[..route.size - 1]
+    route_gives_color(colored, before, start, color)
+    step_trades_everywhere(colored, last, place_after(before, start), color_after(before, color))
+  }
+}
+
+// A copy gets the same color whichever sequence of moves reaches it.
+pub proof fn routes_agree(colored: Coloring, a: [Step], b: [Step], start: Place, color: Color) {
+  require every step in a { colored.steps.has(step) }
+  require every step in b { colored.steps.has(step) }
+  require color_in(colored.colors, start) == color
+  require place_after(a, start) == place_after(b, start)
+  claim color_after(a, color) == color_after(b, color)
+
+  route_gives_color(colored, a, start, color)
+  route_gives_color(colored, b, start, color)
+}
+
+spec fn appears(colored: Coloring, color: Color) -> Bool {
+  any place: Place { color_in(colored.colors, place) == color }
+}
+
+proof fn appears_at(colored: Coloring, place: Place, color: Color) {
+  require color_in(colored.colors, place) == color
+  claim appears(colored, color)
+}
+
+proof fn appears_after_step(colored: Coloring, step: Step, color: Color) {
+  require colored.steps.has(step), appears(colored, color)
+  claim appears(colored, step.trade[color])
+
+  prove every place: Place {
+    if color_in(colored.colors, place) == color { appears(colored, step.trade[color]) }
+  } by {
+    step_trades_everywhere(colored, step, place, color)
+    appears_at(colored, moved(step.motion, place), step.trade[color])
+  }
+}
+
+proof fn appears_with_color_zero(colored: Coloring, moves: [Size]) {
+  claim appears(colored, traded(colored.scheme, moves, 0)) == appears(colored, 0)
+
+  if moves.last() is some(last) {
+    appears_with_color_zero(colored, moves[..moves.size - 1])
+    if last < colored.scheme.size {
+      spec before = traded(colored.scheme, moves[..moves.size - 1], 0)
+      spec after = colored.scheme[last][before]
+      if appears(colored, before) { appears_after_step(colored, colored.steps[2 * last], before) }
+      if appears(colored, after) {
+        appears_after_step(colored, colored.steps[2 * last + 1], after)
+      }
+    }
+  }
+}
+
+// A scheme from the search puts every color on the plane, whichever of them the first copy has.
+pub proof fn every_color_appears(
+  colored: Coloring,
+  pattern: Pattern,
+  scheme: [Trade],
+  count: ColorCount,
+  start: Color,
+) {
+  require is_valid(scheme, pattern, count), start < count
+  require is_spread_from(colored, pattern, scheme, start)
+  claim every color in 0..count { appears(colored, color) }
+
+  appears_at(colored, place_of(anchor), start)
+  prove every sequence: schemes.Sequence {
+    appears(colored, traded(scheme, sequence.moves, 0)) == appears(colored, 0)
+  } by {
+    appears_with_color_zero(colored, sequence.moves)
+  }
+}
