@@ -3,8 +3,8 @@ part proofs/coloring
 
 import ./groups { Pattern }
 import ./motion { Motion, Place, Point, moved, place_of, point }
-import ./schemes { is_valid, traded }
-import ./trades { Color, ColorCount, Trade }
+import ./schemes { differ_only_by_names, is_valid, traded }
+import ./trades { Color, ColorCount, Trade, permutes }
 
 // This point is inside every group's first tile, so a copy is known by where it has its anchor.
 pub const anchor = point(4, 1)

@@ -173,13 +173,13 @@ spec fn reaches_every_color(scheme: [Trade], count: ColorCount) -> Bool {
 }
 
 // Whether calling each color c by the name names[c] turns scheme a into scheme b.
-spec fn is_renamed(names: Trade, a: [Trade], b: [Trade]) -> Bool {
+pub spec fn is_renamed(names: Trade, a: [Trade], b: [Trade]) -> Bool {
   a.size == b.size and every move in 0..a.size {
     every color in 0..max_colors { names[a[move][color]] == b[move][names[color]] }
   }
 }
 
-spec fn differ_only_by_names(a: [Trade], b: [Trade], count: ColorCount) -> Bool {
+pub spec fn differ_only_by_names(a: [Trade], b: [Trade], count: ColorCount) -> Bool {
   any names: Trade { permutes(names, count) and is_renamed(names, a, b) }
 }
 

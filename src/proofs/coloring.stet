@@ -124,3 +124,54 @@ pub proof fn every_color_appears(
     appears_with_color_zero(colored, sequence.moves)
   }
 }
+
+// Whether calling each color c by the name names[c] turns coloring a into coloring b.
+spec fn is_recolored(names: Trade, a: Coloring, b: Coloring) -> Bool {
+  every place: Place {
+    if color_in(a.colors, place) is some(color) { color_in(b.colors, place) == names[color] }
+  }
+}
+
+// If two colorings differ only by color names, so do their schemes, whatever their first colors.
+// So no two of the search's schemes make the same picture under other names.
+pub proof fn pictures_differ_as_schemes_do(
+  a: Coloring,
+  b: Coloring,
+  pattern: Pattern,
+  count: ColorCount,
+  start_a: Color,
+  start_b: Color,
+  names: Trade,
+) {
+  require is_valid(a.scheme, pattern, count), is_spread_from(a, pattern, a.scheme, start_a)
+  require is_valid(b.scheme, pattern, count), is_spread_from(b, pattern, b.scheme, start_b)
+  require start_a < count, permutes(names, count), is_recolored(names, a, b)
+  claim differ_only_by_names(a.scheme, b.scheme, count)
+
+  every_color_appears(a, pattern, a.scheme, count, start_a)
+  prove every index in 0..a.scheme.size {
+    every color in 0..count {
+      names[a.scheme[index][color]] == b.scheme[index][names[color]]
+    }
+  } by {
+    trades_are_renamed(a, b, names, index, color)
+  }
+
+  prove schemes.is_renamed(names, a.scheme, b.scheme)
+}
+
+proof fn trades_are_renamed(a: Coloring, b: Coloring, names: Trade, index: Size, color: Color) {
+  require index < a.scheme.size, index < b.scheme.size
+  require a.steps[2 * index].motion == b.steps[2 * index].motion
+  require is_recolored(names, a, b), appears(a, color)
+  claim names[a.scheme[index][color]] == b.scheme[index][names[color]]
+
+  prove every place: Place {
+    if color_in(a.colors, place) == color {
+      names[a.scheme[index][color]] == b.scheme[index][names[color]]
+    }
+  } by {
+    move_trades_both_ways(a, index, place, color)
+    move_trades_both_ways(b, index, place, names[color])
+  }
+}
