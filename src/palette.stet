@@ -7,6 +7,12 @@ import ./trades { Color, ColorCount }
 pub data Ink { name: Text, value: colors.Color }
 
 pub type Palette { pub readonly inks: List<Ink> } where 2 <= inks.size <= 4
+  // A repeated ink, or a clear one, would hide a color on the swatch.
+  claim every later in 0..@inks.size {
+    every earlier in 0..later { @inks[earlier].value != @inks[later].value }
+  }
+
+  claim every ink in @inks { ink.value.alpha() == 255 }
 
 pub type Problem =
   | wrong_count(Size)
@@ -26,6 +32,12 @@ pub fn Problem.message(self) -> Text {
 }
 
 pub fn parse(names: [Text]) -> Palette {
+  claim if succeeds {
+    result.inks.size == names.size and every index, ink in result.inks {
+      ink.name == names[index] and colors.parse(ink.name) == ink.value
+    }
+  }
+
   if ColorCount.of(names.size) is none { fail Problem.wrong_count(names.size) }
 
   var inks = List<Ink>()
@@ -48,6 +60,11 @@ pub fn Palette.name(self, color: Color) -> Str { @inks[color].name }
 
 // The color may be spelled differently than it was in the list.
 pub fn Palette.find(self, name: Str) -> Color {
+  claim succeeds == any ink in @inks { colors.parse(name) == ink.value }
+  claim if succeeds {
+    result < @inks.size and colors.parse(name) == @inks[result].value
+  }
+
   value = colors.parse(name) else fail Problem.unknown(name)
   @inks.find_where(ink => ink.value == value) else fail Problem.not_listed(name)
 }
