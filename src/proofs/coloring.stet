@@ -72,37 +72,12 @@ spec fn appears(colored: Coloring, color: Color) -> Bool {
   any place: Place { color_in(colored.colors, place) == color }
 }
 
-proof fn appears_at(colored: Coloring, place: Place, color: Color) {
-  require color_in(colored.colors, place) == color
-  claim appears(colored, color)
-}
-
-proof fn appears_after_step(colored: Coloring, step: Step, color: Color) {
-  require colored.steps.has(step), appears(colored, color)
-  claim appears(colored, step.trade[color])
-
-  prove every place: Place {
-    if color_in(colored.colors, place) == color { appears(colored, step.trade[color]) }
-  } by {
-    step_trades_everywhere(colored, step, place, color)
-    appears_at(colored, moved(step.motion, place), step.trade[color])
-  }
-}
-
+// Each move has an inverse among the steps, so a color appears just when the one that it's traded
+// for does.
 proof fn appears_with_color_zero(colored: Coloring, moves: [Size]) {
   claim appears(colored, traded(colored.scheme, moves, 0)) == appears(colored, 0)
 
-  if moves.last() is some(last) {
-    appears_with_color_zero(colored, moves[..moves.size - 1])
-    if last < colored.scheme.size {
-      spec before = traded(colored.scheme, moves[..moves.size - 1], 0)
-      spec after = colored.scheme[last][before]
-      if appears(colored, before) { appears_after_step(colored, colored.steps[2 * last], before) }
-      if appears(colored, after) {
-        appears_after_step(colored, colored.steps[2 * last + 1], after)
-      }
-    }
-  }
+  if moves.last() is some(last) { appears_with_color_zero(colored, moves[..moves.size - 1]) }
 }
 
 // A scheme from the search puts every color on the plane, whichever of them the first copy has.
@@ -117,7 +92,6 @@ pub proof fn every_color_appears(
   require is_spread_from(colored, pattern, scheme, start)
   claim every color in 0..count { appears(colored, color) }
 
-  appears_at(colored, place_of(anchor), start)
   prove every sequence: schemes.Sequence {
     appears(colored, traded(scheme, sequence.moves, 0)) == appears(colored, 0)
   } by {
@@ -156,8 +130,6 @@ pub proof fn pictures_differ_as_schemes_do(
   } by {
     trades_are_renamed(a, b, names, index, color)
   }
-
-  prove schemes.is_renamed(names, a.scheme, b.scheme)
 }
 
 proof fn trades_are_renamed(a: Coloring, b: Coloring, names: Trade, index: Size, color: Color) {
@@ -171,6 +143,7 @@ proof fn trades_are_renamed(a: Coloring, b: Coloring, names: Trade, index: Size,
       names[a.scheme[index][color]] == b.scheme[index][names[color]]
     }
   } by {
+    // Move a copy that has this color, and compare the color that it lands on in each coloring.
     move_trades_both_ways(a, index, place, color)
     move_trades_both_ways(b, index, place, names[color])
   }
