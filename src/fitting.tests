@@ -52,3 +52,10 @@ test "in a triangle, the motif is turned to make it larger" {
   placed = place(motif.parse("1,1 0,1 1,0"), Group.p4g.pattern())
   expect (placed[1] - placed[0]).length() > 106.0
 }
+
+test "in a tile that isn't square, the motif is as large whichever way up it's drawn" {
+  pattern = each(Group.p4m, :p4g, :p3, :p3m1, :p31m, :p6, :p6m).pattern()
+  upright = place(motif.parse("0,0 4,1 1,3"), pattern)
+  on_its_side = place(motif.parse("0,0 -1,4 -3,1"), pattern)
+  expect (spread(upright) - spread(on_its_side)).abs() < 1e-4
+}

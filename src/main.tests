@@ -76,7 +76,14 @@ test "each saved swatch and its key show the scheme that's printed under its nam
     printed =
       sections.map(lines => lines[1..].map(line => read_trade(line.cut_text(": ").1 else "")))
     expect printed == schemes.find(pattern, count)
-    expect result.stdout.starts_with("No scheme exists") == printed.is_empty()
+
+    summary = match printed.size {
+      0 => "No scheme exists for {group.name}"
+      1 => "{group.name} has 1 scheme"
+      else => "{group.name} has {printed.size} schemes"
+    }
+
+    expect result.stdout.lines()[0] == "{summary} with {count} colors."
 
     for number, lines in sections {
       shown = picture.parse(saved("out/{lines[0]}"))

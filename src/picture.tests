@@ -13,8 +13,12 @@ pub data Sketch {
   copies: List<Drawn>,
 }
 
-// Each arrow leads from one dot's color to another's.
-pub data Panel { name: Text, arrows: List<(Text, Text)>, sketch: Sketch }
+pub data Panel {
+  name: Text,
+  // Each leads from the color of a dot on the left to one on the right.
+  arrows: List<(Text, Text)>,
+  sketch: Sketch,
+}
 
 pub data Picture {
   title: Text,
@@ -39,7 +43,7 @@ pub fn parse(svg: Str) -> Picture {
     title: between(svg, "<title>", "</title>"),
     background: between(after(svg, "</defs>"), `fill="`, `"`),
     pen: between(key, `fill="`, `"`),
-    motif: read_spots(between(svg, `<polygon id="motif" points="`, `"`)),
+    motif: read_corners(after(svg, `<polygon id="motif"`)),
     copies: read_copies(between(svg, `<g id="swatch"`, "</g>")),
     heading: read_label(key),
     panels,
@@ -97,8 +101,7 @@ pub fn are_alike(a: Transform, b: Transform) -> Bool {
 }
 
 fn read_panel(panel: Str, sketch: Str, key_shift: Spot) -> Panel {
-  dots = panel.split_text("<circle")[1..].map(dot => between(dot, `fill="`, `"`))
-  tiles = sketch.split_text("<polygon")[1..].map(tile => read_spots(between(tile, `points="`, `"`)))
+  tiles = sketch.lines().filter(line => line.starts_with("<polygon"))
   scale = read_number(between(sketch, "scale(", ")"))
   placement = Transform {
     x_axis: vec2(scale, 0.0),
@@ -106,13 +109,36 @@ fn read_panel(panel: Str, sketch: Str, key_shift: Spot) -> Panel {
     shift: key_shift + read_shift(panel) + read_shift(sketch),
   }
 
-  [first_tile, moved_tile] = tiles else panic("a sketch has two tiles")
+  [solid, dashed] = tiles else panic("a sketch has two tiles")
+  expect not solid.contains("stroke-dasharray") and dashed.contains("stroke-dasharray")
+  (first_tile, moved_tile) = (read_corners(solid), read_corners(dashed))
   Panel {
     name: read_label(panel),
-    arrows: dots.chunks(2).map(pair => (Text(pair[0]), Text(pair[1]))),
+    arrows: read_arrows(panel),
     sketch: Sketch { placement, first_tile, moved_tile, copies: read_copies(sketch) },
   }
 }
+
+// Expects a row for each arrow, so that no dot hides another.
+fn read_arrows(panel: Str) -> List<(Text, Text)> {
+  var arrows = List<(Text, Text)>(), previous_bottom = 0.0
+  for row in panel.lines().filter(line => line.starts_with("<circle")) {
+    [_, from, to] = row.split_text("<circle") else panic("a row has two dots")
+    (y, radius) = (read_attribute(from, "cy"), read_attribute(from, "r"))
+    expect radius > 5.0 and y - radius > previous_bottom and read_attribute(to, "cy") == y
+    expect read_attribute(from, "cx") + 2.0 * radius < read_attribute(to, "cx")
+    previous_bottom = y + radius
+    arrows.push((between(from, `fill="`, `"`), between(to, `fill="`, `"`)))
+  }
+
+  arrows
+}
+
+fn read_attribute(element: Str, name: Str) -> F64 {
+  read_number(between(element, " {name}=\"", `"`))
+}
+
+fn read_corners(polygon: Str) -> List<Spot> { read_spots(between(polygon, `points="`, `"`)) }
 
 fn read_copies(group: Str) -> List<Drawn> {
   group.split_text("<use")[1..].map(element => {
