@@ -10,6 +10,9 @@
   color names. So there are more schemes than in the textbooks, which count those as one.
 - **Who places the motif?** SPEC.md doesn't say. The command does, so that any polygon works with
   any group. Copies therefore never touch, and can't be made to interlock as Escher's do.
+- **Should a symmetric motif be refused?** It isn't. Its swatch has every move of the group that was
+  asked for, but may have more, as when a heart in p1 makes a pattern with mirrors. Nothing says how
+  those extra moves trade the colors.
 
 ## Rules that must always hold
 1. A copy gets the same color whichever sequence of moves reaches it.
@@ -28,7 +31,8 @@
 - Turns are clockwise. Words such as "left" and "lower" place a mirror or a turn's center on the
   first copy's tile.
 - A motif needs three points that aren't on one line. Its outline may cross itself.
-- Colors have to be opaque and different from each other, however they're spelled.
+- Colors have to be opaque and different from each other, however they're spelled. Two that are
+  merely close are accepted, even if they're hard to tell apart.
 - The paper is cream. If one of the colors is close to cream, it's whichever of five papers shows the
   faintest color best.
 - A swatch is 960 pixels square, above its key. It's a sample, and its edges needn't join up.

@@ -32,7 +32,7 @@ It exits with 0 even if no scheme exists, with 2 for wrong input, and with 3 if 
 
 ## How sure it is
 
-Proved:
+Proved of the search:
 - Every scheme gives each basic move a permutation of the colors, obeys the group's listed rules,
   and has a sequence of moves from the first color to each of the others.
 - No two schemes differ only by color names.
@@ -40,13 +40,33 @@ Proved:
 
 Checked on every run, before a swatch is drawn:
 - In one full repeat of the pattern, each basic move and its inverse trade every copy's color as the
-  scheme says. It's proved from this check that they do so on the endless plane, and so that a copy
-  gets the same color whichever sequence of moves reaches it.
+  scheme says. If they didn't, the command would stop rather than draw it.
 
-Only tested, for every group and number of colors:
-- The listed moves and rules are those of the named group. The schemes fall into the textbooks' 46
-  two-color, 23 three-color and 96 four-color kinds, and all of them pass the check above.
-- The drawing. Read back from its SVG, each swatch trades its colors consistently, shows them all
-  and is no renaming of another. Its tiles cover it once, and the motif fits inside a tile.
+Proved of every coloring that passes that check, on the endless plane:
+- It has the scheme and the first color that it was given. Each basic move trades every copy's color
+  as that scheme says, and the move's inverse brings both the copy and its color back.
+- A copy gets the same color whichever sequence of moves and inverses reaches it.
+- With a scheme from the search, every color appears somewhere, whichever the first copy has.
+- Two different schemes from the search never give colorings that differ only by color names.
 
-Reading the motif and the colors, the key and the printed list are tested on examples.
+Proved of the colors, given a library that reads CSS colors correctly:
+- Those that are accepted are the ones that you listed, in order, opaque and all different.
+  Looking one up for `--first` finds it just if you listed it, under any spelling.
+
+The proofs take the group's moves and rules as listed, and stop at the coloring. They don't cover
+the drawing, or the code that passes each scheme on to be colored, saved and printed.
+
+Only tested, for every group:
+- The listed moves and rules are those of the named group, and each move's name says what it does
+  and where. The schemes fall into the textbooks' 46 two-color, 23 three-color and 96 four-color
+  kinds, and all of them pass the check above.
+- For every number of colors and every first color, the command prints the search's schemes. Read
+  back from its SVG, each saved swatch and its key trade the colors as printed under its file name.
+- Each swatch shows all its colors, and is no renaming of another. Each sketch in its key shows the
+  first copy and the moved one.
+- The tiles cover the swatch once, at sampled spots, and each has one copy. On chosen and generated
+  polygons, that copy is your motif, undistorted and inside its tile.
+
+That every color stands out from the paper is tested on chosen and generated colors. Reading the
+motif, the refusals and what happens when a save fails are tested on examples. The tests read the
+SVG's text, and don't render it.
