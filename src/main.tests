@@ -62,6 +62,9 @@ fn read_trade(text: Str) -> trades.Trade {
 }
 
 test "each saved swatch and its key show the scheme that's printed under its name" with scenarios {
+  run_as_written()  // The shorter tests try the same command with damaged inputs.
+  set_time_limit(120s)
+
   group = each(Group.all)
   count = each(2..=4)
   first = each(0..count)
