@@ -11,6 +11,10 @@ test "any layout, size and position give the same motif" {
   expect parse(text).corners == triangle
 }
 
+test "a comment ends at a carriage return" {
+  expect parse("0,0 4,0 4,3  # the body\r2,5 0,3  # the tail\r") == parse("0,0 4,0 4,3 2,5 0,3")
+}
+
 expect parse("0,0 1,1 1,0 0,1").corners.size == 4  // The outline may cross itself.
 expect parse("") fails :too_few_points
 expect parse("0,0 1,1") fails :too_few_points
