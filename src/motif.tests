@@ -15,6 +15,32 @@ test "a comment ends at a carriage return" {
   expect parse("0,0 4,0 4,3  # the body\r2,5 0,3  # the tail\r") == parse("0,0 4,0 4,3 2,5 0,3")
 }
 
+// These are all that Unicode says must end a line.
+table LineEnd         | text: Str {
+  line_feed           | "\n"
+  carriage_return     | "\r"
+  both                | "\r\n"
+  vertical_tab        | "\u{b}"
+  form_feed           | "\u{c}"
+  next_line           | "\u{85}"
+  line_separator      | "\u{2028}"
+  paragraph_separator | "\u{2029}"
+}
+
+data Line { x: i8, y: i8, has_comment: Bool, end: LineEnd }
+
+test "every line is read and counted, however it ends" (lines: List<Line>) {
+  var text = "", numbers = List<F64>()
+  for line in lines {
+    comment = if line.has_comment { " # was 7,7" } else { "" }
+    text.add("{line.x},{line.y}{comment}{line.end.text}")
+    numbers.extend([F64(line.x), F64(line.y)])
+  }
+
+  expect read_numbers(text) == numbers
+  expect read_numbers("{text}oops") fails :not_a_number(lines.size + 1, "oops")
+}
+
 expect parse("0,0 1,1 1,0 0,1").corners.size == 4  // The outline may cross itself.
 expect parse("") fails :too_few_points
 expect parse("0,0 1,1") fails :too_few_points
