@@ -32,7 +32,7 @@ pub fn parse(text: Str) -> Motif {
 
 fn read_numbers(text: Str) -> List<F64> {
   var numbers = List<F64>()
-  for index, line in text.lines() {
+  for index, line in with_plain_line_ends(text).lines() {
     for word in line.cut('#').0.split_in(separators) {
       if word.is_empty() { continue }
       numbers.push(word.to_float() else fail Problem.not_a_number(index + 1, word))
@@ -40,6 +40,16 @@ fn read_numbers(text: Str) -> List<F64> {
   }
 
   numbers
+}
+
+// CR LF comes before CR, so that it ends only one line.
+const other_line_ends = ["\r\n", "\r", "\u{b}", "\u{c}", "\u{85}", "\u{2028}", "\u{2029}"]
+
+// Ends each line with LF, so that a comment stops wherever an editor may show a new line.
+fn with_plain_line_ends(text: Str) -> Text {
+  var plain: Text = text
+  for end in other_line_ends { plain = plain.replace(end, "\n") }
+  plain
 }
 
 // Returns none if the points are all in one place.
