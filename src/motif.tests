@@ -41,6 +41,7 @@ test "every line is read and counted, however it ends" (lines: List<Line>) {
   expect read_numbers("{text}oops") fails :not_a_number(lines.size + 1, "oops")
 }
 
+expect parse("0,0 4-1 1-3") == parse("0,0 4,-1 1,-3")
 expect parse("0,0 1,1 1,0 0,1").corners.size == 4  // The outline may cross itself.
 expect parse("") fails :too_few_points
 expect parse("0,0 1,1") fails :too_few_points
