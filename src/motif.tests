@@ -41,6 +41,43 @@ test "every line is read and counted, however it ends" (lines: List<Line>) {
   expect read_numbers("{text}oops") fails :not_a_number(lines.size + 1, "oops")
 }
 
+// The spellings of a number, and of the gap between two, in SVG 1.1's grammar for a list of points.
+table Spelling      | digits: Str | value: F64 {
+  whole             | "12"        | 12.0
+  decimal           | "1.5"       | 1.5
+  bare_fraction     | ".5"        | 0.5
+  bare_point        | "3."        | 3.0
+  exponent          | "2e1"       | 20.0
+  positive_exponent | "2e+2"      | 200.0
+  negative_exponent | "25e-2"     | 0.25
+  capital_exponent  | "7.5E-1"    | 0.75
+}
+
+table Sign | text: Str | factor: F64 {
+  unsigned | ""        | 1.0
+  plus     | "+"       | 1.0
+  minus    | "-"       | -1.0
+}
+
+table Gap      | text: Str {
+  comma        | ","
+  space        | " "
+  tab          | "\t"
+  spaced_comma | " , "
+  new_line     | ",\r\n"
+}
+
+test "numbers are read as in an SVG polygon" (written: List<(Gap, Sign, Spelling)>) {
+  is_compact = each(false, true)
+  var text = ""
+  for (gap, sign, spelling) in written {
+    if not text.is_empty() and not (is_compact and sign == :minus) { text.add(gap.text) }
+    text.add("{sign.text}{spelling.digits}")
+  }
+
+  expect read_numbers(text) == written.map(((_, sign, spelling)) => sign.factor * spelling.value)
+}
+
 expect parse("0,0 4-1 1-3") == parse("0,0 4,-1 1,-3")
 expect parse("0,0 1,1 1,0 0,1").corners.size == 4  // The outline may cross itself.
 expect parse("") fails :too_few_points
