@@ -31,6 +31,8 @@
 - Turns are clockwise. Words such as "left" and "lower" place a mirror or a turn's center on the
   first copy's tile.
 - A motif needs three points that aren't on one line. Its outline may cross itself.
+- A minus sign can stand in for a comma, as in `4-1`. A second decimal point can't, since `4.5.3` may
+  be a slip for `4.5,3`.
 - Colors have to be opaque and different from each other, however they're spelled. Two that are
   merely close are accepted, even if they're hard to tell apart.
 - The paper is cream. If one of the colors is close to cream, it's whichever of five papers shows the

@@ -35,7 +35,9 @@ fn read_numbers(text: Str) -> List<F64> {
   for index, line in with_plain_line_ends(text).lines() {
     for word in line.cut('#').0.split_in(separators) {
       if word.is_empty() { continue }
-      numbers.push(word.to_float() else fail Problem.not_a_number(index + 1, word))
+      for piece in split_before_minus_signs(word) {
+        numbers.push(piece.to_float() else fail Problem.not_a_number(index + 1, word))
+      }
     }
   }
 
@@ -50,6 +52,20 @@ fn with_plain_line_ends(text: Str) -> Text {
   var plain: Text = text
   for end in other_line_ends { plain = plain.replace(end, "\n") }
   plain
+}
+
+// SVG needs no comma before a negative number, so 4-1 is two numbers. But 4e-1 is one.
+fn split_before_minus_signs(word: Str) -> List<Str> {
+  var pieces = List<Str>(), start: Size = 0
+  for at in 1..word.size {
+    if word[at] == '-' and word[at - 1].lower_ascii() != 'e' {
+      pieces.push(word[start..at])
+      start = at
+    }
+  }
+
+  pieces.push(word[start..])
+  pieces
 }
 
 // Returns none if the points are all in one place.

@@ -85,6 +85,10 @@ expect parse("0,0 1,1") fails :too_few_points
 expect parse("0,0 1,1 2,0 3") fails :missing_y
 expect parse("0,0\n1,nan 2,0") fails :not_a_number(2, "nan")
 expect parse("0,0 1,1e999 2,0") fails :not_a_number(1, "1e999")
+expect parse("0,0 4--1 1,3") fails :not_a_number(1, "4--1")
+expect parse("0,0 4- 1 1,3") fails :not_a_number(1, "4-")
+expect parse("0,0 é-1 1,3") fails :not_a_number(1, "é-1")
+expect parse("0,0 4.5.3 1,3") fails :not_a_number(1, "4.5.3")  // This may be a slip for 4.5,3.
 expect parse("5,5 5,5 5,5") fails :flat
 expect parse("0.1,0.3 0.2,0.6 0.7,2.1") fails :flat
 
