@@ -173,3 +173,6 @@ test "a move's name says what it does and where, and fits no other move of its g
     expect fitting == [named]
   }
 }
+
+// It has a half turn at each corner of its tile, and with four colors they make different trades.
+expect Group.pgg.pattern().moves[0].name == "bottom right half turn"
