@@ -90,18 +90,32 @@ expect Group.all.size == 17
 // Whether a name is true of a motion as the designer sees it, on paper, from the first tile.
 fn describes(name: Str, move: Transform, tile: [Spot]) -> Bool {
   axes = [move.x_axis, move.y_axis]
-  match name.words().list() {
+  is_next_door = tile.any(corner => is_within(move.apply(corner), tile))
+  is_next_door and match name.words().list() {
     ["slide", ..] => are_close(axes, turned_axes(1)) and name == "slide {direction(move.shift)}"
-    ["glide", "down"] => are_close(axes, [vec2(-1.0, 0.0), vec2(0.0, 1.0)]) and move.shift.y > 1.0
-    ["diagonal", "mirror"] => is_reflection(move, tile) and move.x_axis.x.abs() < 1e-9
-    [side, "mirror"] => is_reflection(move, tile) and is_on(side, pivot(move, 2, tile), tile)
-    [fraction, "turn"] => are_close(axes, turned_axes(turns_in_circle(fraction)))
-    [side, fraction, "turn"] => {
+    ["glide", "down"] => {
+      are_close(axes, [vec2(-1.0, 0.0), vec2(0.0, 1.0)])
+        and direction(move.apply(average(tile)) - average(tile)) == "down"
+    }
+    ["diagonal", "mirror"] => is_edge_mirror(move, tile) and move.x_axis.x.abs() < 1e-9
+    [side, "mirror"] => is_edge_mirror(move, tile) and is_on(side, pivot(move, 2, tile), tile)
+    [.., fraction, "turn"] => {
       times = turns_in_circle(fraction)
-      are_close(axes, turned_axes(times)) and is_on(side, pivot(move, times, tile), tile)
+      center = pivot(move, times, tile)
+      words = name.words().list()
+      are_close(axes, turned_axes(times))
+        and is_within(center, tile)
+        and is_at(words[..words.size - 2], center, tile)
     }
     else => panic("this test doesn't know what {name} means")
   }
+}
+
+// The tile's edges count as part of it.
+fn is_within(spot: Spot, tile: [Spot]) -> Bool {
+  List
+    .filled_by(tile.size, i => (tile[(i + 1) % tile.size] - tile[i]).cross(spot - tile[i]))
+    .all(turn => turn > -1e-6)
 }
 
 fn turns_in_circle(fraction: Str) -> Int {
@@ -133,8 +147,9 @@ fn direction(shift: Spot) -> Text {
   words.join(" and ")
 }
 
-fn is_reflection(move: Transform, tile: [Spot]) -> Bool {
+fn is_edge_mirror(move: Transform, tile: [Spot]) -> Bool {
   move.x_axis.cross(move.y_axis) < 0.0
+    and tile.count(corner => are_close([move.apply(corner)], [corner])) == 2
     and are_close(tile.map(corner => move.apply(move.apply(corner))), tile)
 }
 
@@ -147,6 +162,16 @@ fn pivot(move: Transform, times: Int, tile: [Spot]) -> Spot {
   var visited: List<Spot> = [average(tile)]
   for i in 1..times { visited.push(move.apply(visited[i - 1])) }
   average(visited)
+}
+
+// A side by itself means the middle of that side, and two sides mean the corner where they meet.
+fn is_at(sides: [Str], center: Spot, tile: [Spot]) -> Bool {
+  offset = center - average(tile)
+  sides.all(side => is_on(side, center, tile)) and match sides {
+    ["left" | "right"] => offset.y.abs() < 1e-9
+    ["top" | "bottom"] => offset.x.abs() < 1e-9
+    else => true
+  }
 }
 
 fn is_on(side: Str, spot: Spot, tile: [Spot]) -> Bool {
@@ -167,10 +192,10 @@ test "a move's name says what it does and where, and fits no other move of its g
   pattern = each(Group.all).pattern()
   sheet = Paper(pattern)
   tile = sheet.outline(pattern.tile)
+  motions = nearby_motions(pattern)
   for named in pattern.moves {
-    fitting =
-      pattern.moves.filter(other => describes(named.name, sheet.transform(other.motion), tile))
-    expect fitting == [named]
+    fitting = motions.filter(other => describes(named.name, sheet.transform(other), tile))
+    expect fitting == [named.motion]
   }
 }
 
