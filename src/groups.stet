@@ -133,7 +133,7 @@ pub fn Group.pattern(self) -> Pattern {
     :pgg => Pattern {
       grid: :square,
       tile: square,
-      moves: [move("corner half turn", half_turn.at(6, 6)), glide_down],
+      moves: [move("bottom right half turn", half_turn.at(6, 6)), glide_down],
       rules: [cycle("a", 2), cycle("abb", 2)],
     }
     :cmm => Pattern {

@@ -183,7 +183,6 @@ fn is_on(side: Str, spot: Spot, tile: [Spot]) -> Bool {
     "bottom" => (spot.y - high.y).abs() < 1e-9
     "upper" => spot.y < average(tile).y - 1.0
     "lower" => spot.y > average(tile).y + 1.0
-    "corner" => tile.any(corner => are_close([corner], [spot]))
     else => panic("this test doesn't know where {side} is")
   }
 }
