@@ -190,6 +190,18 @@ test "replaces swatches of the same names, and leaves other files alone" with sc
   })
 }
 
+test "a swatch never replaces the motif" with scenarios {
+  with_tool(() => {
+    write_file("out/p1-2-colors-02.svg", "0,0 4,1 1,3\n")
+    result = run_command("out/p1-2-colors-02.svg p1 red gold -o out")
+    expect saved("out/p1-2-colors-02.svg") == "0,0 4,1 1,3\n"
+    expect result == CommandResult {
+      exit_code: 3,
+      stderr: "trade-places: out/p1-2-colors-02.svg: it's the motif, so it wasn't replaced\n",
+    }
+  })
+}
+
 test "if a later save fails, the earlier swatches stay and no list is printed" with scenarios {
   with_tool(() => {
     write_file("out/p1-2-colors-02.svg/in-the-way", "")
