@@ -41,6 +41,13 @@ fn first_color(options: Options, inks: Palette) -> Color {
 }
 
 fn run(options: Options) {
+  // The designer's drawing is never overwritten.
+  claim before io.save(saved, _) {
+    last io.is_same_file(saved, options.motif.path()) returned false
+  }
+
+  claim never uses files except [files.read, io.make_folders, io.save]
+
   inks = palette.parse(options.colors) catch e { fail Failure.bad_input(e.message()) }
   first = first_color(options, inks) catch e { fail Failure.bad_input(e.message()) }
   drawn = read_motif(options.motif)
