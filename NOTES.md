@@ -39,5 +39,6 @@
   faintest color best.
 - A swatch is 960 pixels square, above its key. It's a sample, and its edges needn't join up.
 - The folder is made if it's missing, unless there's no scheme to save. A swatch replaces a file of
-  the same name, which depends only on the group, the number of colors and the scheme's number.
+  the same name, which depends only on the group, the number of colors and the scheme's number. If
+  that file is the motif, the save fails instead.
 - The list is printed once every swatch is saved. If a save fails, the earlier swatches stay.

@@ -31,13 +31,22 @@ Options is cli.Cli {
 // Each case holds the message for the user.
 type Failure = bad_input(Text) | write_failed(Text)
 
-fn read_motif(file: cli.File) -> Motif {
-  text = io.read_text(file.path()) catch e { fail Failure.bad_input(e.unquoted()) }
-  motif.parse(text) catch e { fail Failure.bad_input("{file.text()}: {e.message()}") }
+fn read_motif(path: Path) -> Motif {
+  text = io.read_text(path) catch e { fail Failure.bad_input(e.unquoted()) }
+  motif.parse(text) catch e { fail Failure.bad_input("{path}: {e.message()}") }
 }
 
 fn first_color(options: Options, inks: Palette) -> Color {
   if options.first is some(name) { inks.find(name) } else { 0 }
+}
+
+fn save_swatch(path: Path, svg: Str, motif_path: Path) {
+  is_motif = io.is_same_file(path, motif_path) catch e { fail Failure.write_failed(e.unquoted()) }
+  if is_motif {
+    fail Failure.write_failed("{path}: it's the motif, so it wasn't replaced")
+  }
+
+  io.save(path, svg) catch e { fail Failure.write_failed(e.unquoted()) }
 }
 
 fn run(options: Options) {
@@ -50,7 +59,8 @@ fn run(options: Options) {
 
   inks = palette.parse(options.colors) catch e { fail Failure.bad_input(e.message()) }
   first = first_color(options, inks) catch e { fail Failure.bad_input(e.message()) }
-  drawn = read_motif(options.motif)
+  motif_path = options.motif.path()
+  drawn = read_motif(motif_path)
   pattern = options.group.pattern()
   found = schemes.find(pattern, inks.count())
   if found.is_empty() {
@@ -69,9 +79,7 @@ fn run(options: Options) {
       else panic("a scheme that respects the rules has a coloring")
     title = "{options.group.name} in {inks.count()} colors, scheme {index + 1} of {found.size}"
     name = "{options.group.name}-{inks.count()}-colors-{(index + 1).zero_pad(2)}.svg"
-    io.save("{folder}/{name}", design.draw(colored, title)) catch e {
-      fail Failure.write_failed(e.unquoted())
-    }
+    save_swatch("{folder}/{name}", design.draw(colored, title), motif_path)
 
     report.push("\n{name}")
     for line in wording.scheme_lines(pattern, scheme, inks) { report.push("  {line}") }
