@@ -4,15 +4,25 @@
 - **Is a scheme a way of trading colors, or a picture?** SPEC.md has the command assign color
   permutations to moves and discard renamings, so a scheme here is such an assignment. With three or
   four colors, one scheme can make several pictures that aren't renamings of each other, depending on
-  the color of the first copy. Each scheme gets one swatch, and `--first` draws the others.
+  the color of the first copy. Each scheme gets one swatch, and `--first` draws the others, under
+  the same file names. Over all groups and color counts, the 294 schemes make 437 such pictures. The
+  alternative is to save them all.
 - **Do schemes that are alike but for their direction count as one?** Here they don't. Stripes that
   run across and stripes that run down look different behind a bird, and they differ by more than
   color names. So there are more schemes than in the textbooks, which count those as one.
 - **Who places the motif?** SPEC.md doesn't say. The command does, so that any polygon works with
   any group. Copies therefore never touch, and can't be made to interlock as Escher's do.
 - **Should a symmetric motif be refused?** It isn't. Its swatch has every move of the group that was
-  asked for, but may have more, as when a heart in p1 makes a pattern with mirrors. Nothing says how
-  those extra moves trade the colors.
+  asked for, but may have more, as when a heart in p1 makes a pattern with mirrors. Those extra moves
+  needn't trade the colors consistently, and with a heart they don't on 126 of the 294 swatches. Two
+  swatches can even be the same paper slid sideways, as a heart's schemes 2 and 4 are in pm with two
+  colors. The alternatives are to warn, to refuse, or to tilt such a motif and set it off center.
+- **How different do two colors have to be?** Any difference is accepted, so `#f00` and `#fe0000`
+  give a swatch that looks plain red, although rule 3 wants every color seen. The alternative is to
+  refuse close colors, which would also refuse a tone-on-tone design.
+- **Should each corner have to be written as one `x,y`?** As in SVG, the numbers are just taken two
+  at a time. So `x,y,z` points, or `1,200` for twelve hundred, draw another shape without a warning
+  if the count comes out even. The alternative would refuse some lists that SVG accepts.
 
 ## Rules that must always hold
 1. A copy gets the same color whichever sequence of moves reaches it.
@@ -33,8 +43,7 @@
 - A motif needs three points that aren't on one line. Its outline may cross itself.
 - A minus sign can stand in for a comma, as in `4-1`. A second decimal point can't, since `4.5.3` may
   be a slip for `4.5,3`.
-- Colors have to be opaque and different from each other, however they're spelled. Two that are
-  merely close are accepted, even if they're hard to tell apart.
+- Colors have to be opaque and different from each other, however they're spelled.
 - The paper is cream. If one of the colors is close to cream, it's whichever of five papers shows the
   faintest color best.
 - A swatch is 960 pixels square, above its key. It's a sample, and its edges needn't join up.
