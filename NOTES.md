@@ -1,28 +1,11 @@
 # Notes
 
 ## Open questions
-- **Is a scheme a way of trading colors, or a picture?** SPEC.md has the command assign color
-  permutations to moves and discard renamings, so a scheme here is such an assignment. With three or
-  four colors, one scheme can make several pictures that aren't renamings of each other, depending on
-  the color of the first copy. Each scheme gets one swatch, and `--first` draws the others, under
-  the same file names. Over all groups and color counts, the 294 schemes make 437 such pictures. The
-  alternative is to save them all.
-- **Do schemes that are alike but for their direction count as one?** Here they don't. Stripes that
-  run across and stripes that run down look different behind a bird, and they differ by more than
-  color names. So there are more schemes than in the textbooks, which count those as one.
-- **Who places the motif?** SPEC.md doesn't say. The command does, so that any polygon works with
-  any group. Copies therefore never touch, and can't be made to interlock as Escher's do.
 - **Should a symmetric motif be refused?** It isn't. Its swatch has every move of the group that was
   asked for, but may have more, as when a heart in p1 makes a pattern with mirrors. Those extra moves
   needn't trade the colors consistently, and with a heart they don't on 126 of the 294 swatches. Two
   swatches can even be the same paper slid sideways, as a heart's schemes 2 and 4 are in pm with two
   colors. The alternatives are to warn, to refuse, or to tilt such a motif and set it off center.
-- **How different do two colors have to be?** Any difference is accepted, so `#f00` and `#fe0000`
-  give a swatch that looks plain red, although rule 3 wants every color seen. The alternative is to
-  refuse close colors, which would also refuse a tone-on-tone design.
-- **Should each corner have to be written as one `x,y`?** As in SVG, the numbers are just taken two
-  at a time. So `x,y,z` points, or `1,200` for twelve hundred, draw another shape without a warning
-  if the count comes out even. The alternative would refuse some lists that SVG accepts.
 
 ## Rules that must always hold
 1. A copy gets the same color whichever sequence of moves reaches it.
@@ -36,14 +19,20 @@
    what the move does and where.
 
 ## Other rules
+- A scheme is a way of trading colors. It gets one swatch, and `--first` draws its other pictures
+  under the same names.
+- Schemes that differ only in direction count separately, so there are more than in the textbooks.
+- The command places the motif, so copies never touch or interlock.
 - The motif is made as large as its tile allows, with a small margin. It stays upright in the groups
   with square tiles (p1 to cmm, and p4). In the others it's turned, in steps of 5°, to fit best.
 - Turns are clockwise. Words such as "left" and "lower" place a mirror or a turn's center on the
   first copy's tile.
 - A motif needs three points that aren't on one line. Its outline may cross itself.
+- Numbers are paired as in SVG, however they're separated. So `1,200` is two numbers.
 - A minus sign can stand in for a comma, as in `4-1`. A second decimal point can't, since `4.5.3` may
   be a slip for `4.5,3`.
-- Colors have to be opaque and different from each other, however they're spelled.
+- Colors have to be opaque and different from each other, however they're spelled. They may be
+  close to each other, for tone on tone, but each must still stand out from the paper.
 - The paper is cream. If one of the colors is close to cream, it's whichever of five papers shows the
   faintest color best.
 - A swatch is 960 pixels square, above its key. It's a sample, and its edges needn't join up.
