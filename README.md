@@ -31,7 +31,9 @@ With `p4` in place of `p6`, it prints `No scheme exists for p4 with 3 colors.`
   middle of the swatch. The moves trade the colors as before, but the picture can look quite
   different. The file names stay the same, so use another folder to keep both.
 
-It exits with 0 even if no scheme exists, with 2 for wrong input, and with 3 if it can't save.
+It exits with 0 even if no scheme exists, with 2 for wrong input, and with 3 if it can't save. If
+standard output can't be written, it exits with 101, except that a pipe whose reader has gone ends it
+quietly, which a shell shows as 141. The swatches are saved by then.
 
 ## How sure it is
 

@@ -40,6 +40,18 @@ awk 'BEGIN {
 expect_exit 0 "$PROGRAM" flower p3 red gold teal -o flowers
 expect_text flowers/p3-3-colors-04.svg '</svg>'
 
+# Standard output is a full disk, and then a pipe that nobody reads.
+expect_exit 101 sh -c '"$0" "$@" > /dev/full' "$PROGRAM" flag p1 red gold -o unlisted
+expect_text unlisted/p1-2-colors-03.svg '</svg>'
+expect_exit 141 python3 -c '
+import os, sys
+reader, writer = os.pipe()
+os.close(reader)
+os.dup2(writer, 1)
+os.execv(sys.argv[1], sys.argv[1:])
+' "$PROGRAM" flag p1 red gold -o unread
+expect_text unread/p1-2-colors-03.svg '</svg>'
+
 expect_exit 2 "$PROGRAM" flag p5 red gold -o swatches
 expect_text err 'p4g'
 
