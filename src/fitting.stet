@@ -1,6 +1,7 @@
 // Puts the motif in the first tile. Tiles don't overlap, so then no two copies can.
 import vectors { vec2, vec3 }
 import ./groups { Pattern }
+import ./hull
 import ./motif { Motif }
 import ./paper { Paper, Spot }
 
@@ -24,8 +25,7 @@ pub fn place(drawn: Motif, pattern: Pattern) -> List<Spot> {
   var corners = drawn.corners, best = largest_fit(corners, tile)
   if not pattern.has_square_tile() {
     for degrees in degrees_between_turns..360 by degrees_between_turns {
-      angle = F64(degrees).to_radians()
-      turn = vec2(angle.cos(), angle.sin())
+      turn = paper.direction(F64(degrees))
       turned = drawn.corners.map(corner => corner.rotate(turn))
       fit = largest_fit(turned, tile)
       if fit.scale > best.scale + tolerance {
@@ -61,9 +61,7 @@ fn largest_fit(corners: [Spot], tile: [Spot]) -> Fit {
 
 fn edge_limit(corners: [Spot], from: Spot, to: Spot) -> Limit {
   outward = (from - to).perpendicular().normalize() else panic("a tile's corners are apart")
-  var extent = -F64.infinity()
-  for corner in corners { extent = max(extent, outward.dot(corner)) }
-  Limit { outward, extent, distance: outward.dot(from) - margin }
+  Limit { outward, extent: hull.reach(corners, outward), distance: outward.dot(from) - margin }
 }
 
 fn Limit.allows(self, fit: Fit) -> Bool {

@@ -22,6 +22,27 @@ pub fn Transform.apply(self, spot: Spot) -> Spot {
   @x_axis.scale(spot.x) + @y_axis.scale(spot.y) + @shift
 }
 
+// Returns the spot that's 1 from the origin, at this angle clockwise from the x axis.
+pub fn direction(degrees: F64) -> Spot {
+  angle = degrees.to_radians()
+  vec2(angle.cos(), angle.sin())
+}
+
+pub fn turn(center: Spot, degrees: F64) -> Transform {
+  x_axis = direction(degrees)
+  keeping(center, x_axis, x_axis.perpendicular())
+}
+
+// Returns the reflection in the line that runs through a spot in this direction.
+pub fn mirror(through: Spot, degrees: F64) -> Transform {
+  x_axis = direction(2.0 * degrees)
+  keeping(through, x_axis, -x_axis.perpendicular())
+}
+
+fn keeping(fixed: Spot, x_axis: Spot, y_axis: Spot) -> Transform {
+  Transform { x_axis, y_axis, shift: fixed - x_axis.scale(fixed.x) - y_axis.scale(fixed.y) }
+}
+
 pub fn Paper.new(pattern: Pattern) -> Paper {
   down = match pattern.grid {
     :square => vec2(0.0, 1.0)

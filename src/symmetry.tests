@@ -1,0 +1,57 @@
+import ./motif
+import ./shapes { Rosette, Shape }
+
+fn is_symmetric_text(points: Str) -> Bool { is_symmetric(motif.parse(points).corners) }
+
+test "the named shapes are symmetric at any angle" {
+  expect is_symmetric(shapes.turned(each(Shape.all).corners(), each(0.0, 12.3, 45.0, 101.87)))
+}
+
+test "any outline with a mirror or a turn is symmetric, however it's listed" (
+  rosette: Rosette,
+  start: u8,
+  is_backward: Bool,
+  spares: List<(u8, u8)>,
+) {
+  var corners = rosette.corners()
+  for (edge, share) in spares {
+    at = Int(edge) % corners.size
+    corners.insert(at + 1, corners[at].mix(corners[(at + 1) % corners.size], F64(share) / 255.0))
+  }
+
+  if is_backward { corners.reverse() }
+  listed = List.filled_by(corners.size, i => corners[(i + Int(start)) % corners.size])
+  drawn = motif.parse(shapes.text(listed)) catch :too_few_points | :flat { return }
+  expect is_symmetric(drawn.corners)
+}
+
+test "a saw blade has a turn, whatever its number of teeth" {
+  tooth = [vec2(1.0, 0.0), vec2(0.5, 0.0), vec2(0.6, 0.1)]
+  expect is_symmetric(shapes.ring(tooth, each(2, 3, 5, 7, 11, 13, 23)))
+}
+
+const dove: [u8] = embed "../motifs/bird.txt"
+
+test "other outlines aren't symmetric" {
+  points = each(
+    dove.utf8_lossy(),
+    "0,0 6,2 1,4 1,9 0,9",
+    "0,0 4,1 1,3",
+    "0,0 9,0 9,9 0,9 0,3 4,2 0,1",  // It's a square from outside.
+    "0,0 9,0 4,2 9,9 0,9 2,4 7,4 5,7",
+    "0,0 3,0 3,1 1,0 2,1 0,1 1,1 2,0",  // Its corners are symmetric, but not its edges.
+  )
+  expect not is_symmetric(shapes.turned(motif.parse(points).corners, each(0.0, 33.3)))
+}
+
+test "the limit is about a hundredth of the longer side" {
+  // The two dents are mirror images, but for their depths.
+  (depth, expected) = each((30.0, true), (31.0, true), (31.4, false), (40.0, false))
+  points = "0,0 100,0 100,10 {100.0 - depth},20 100,30 100,60 0,60 0,30 30,20 0,10"
+  expect is_symmetric_text(points) == expected
+}
+
+expect is_symmetric_text("4,-3 2.02,-4 0,-2 -2,-4 -4,-3 -4,-1 -3,0 0,3 4,-1")  // A traced heart
+expect is_symmetric_text("0,0 3,1 7,7 1,3")  // A kite, whose mirror is a diagonal
+expect is_symmetric_text("0,0 4,0 1,0 5,0 5,3 0,3")  // Its pen goes back along an edge.
+expect is_symmetric_text("0,0 1,0 0,1e-8")  // It looks like a line.
