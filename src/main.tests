@@ -115,6 +115,18 @@ test "a saved swatch shows the polygon in the motif's file" with scenarios {
   })
 }
 
+test "a heart in pm gives seven different papers" with scenarios {
+  run_as_written()
+  with_tool(() => {
+    write_file("heart.txt", "0,3 -4,-1 -4,-3 -2,-4 0,-2 2,-4 4,-3 4,-1\n")
+    expect run_command("heart.txt pm red teal -o out").exit_code == 0
+
+    papers = List.filled_by(7, i => picture.parse(saved("out/pm-2-colors-0{i + 1}.svg")))
+    firsts = papers.map(shown => papers.find_where(other => shown.repeats(other)))
+    expect firsts == [0, 1, 2, 3, 4, 5, 6]
+  })
+}
+
 test "--first chooses the first copy's color" with scenarios {
   first_copy = `transform="matrix(1,0 0,1 0,0)" fill=`
   with_tool(() => {

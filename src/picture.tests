@@ -91,6 +91,53 @@ pub fn Picture.color_pairs(self, move: Transform) -> List<(Text, Text)> {
   pairs
 }
 
+pub fn Picture.outlines(self) -> List<List<Spot>> {
+  @copies.map(drawn => @motif.map(corner => drawn.transform.apply(corner)))
+}
+
+// Whether some slide lays this picture on another, to within a pixel, if colors may be renamed.
+pub fn Picture.repeats(self, other: Picture) -> Bool {
+  (mine, theirs) = (@outlines(), other.outlines())
+  (from, to) = (mine.map(box_center), theirs.map(box_center))
+
+  // A longer slide is one of these followed by a slide of the group.
+  slides = to.map(spot => spot - from[0]).filter(slide => slide.length() < 200.0)
+  slides.any(slide => {
+    var pairs = List<(Text, Text)>()
+    for i, outline in mine {
+      if (from[i] + slide).max_abs_component() > 440.0 { continue }
+      j = to.find_where(spot => (spot - slide - from[i]).length() < 1.0) else return false
+      if outline.any(corner => distance_to(theirs[j], corner + slide) > 1.0) { return false }
+      pairs.push((@copies[i].fill, other.copies[j].fill))
+    }
+
+    is_one_to_one(pairs)
+  })
+}
+
+// Whether the pairs never match one color with two others, in either direction.
+pub fn is_one_to_one(pairs: [(Text, Text)]) -> Bool {
+  distinct = Set.of(pairs).keys()
+  distinct.all(a => distinct.all(b => (a.0 == b.0) == (a.1 == b.1)))
+}
+
+pub fn box_center(outline: [Spot]) -> Spot {
+  (low, high) = paper.bounds(outline)
+  low.mix(high, 0.5)
+}
+
+pub fn distance_to(outline: [Spot], spot: Spot) -> F64 {
+  var least = F64.infinity(), from = outline[outline.size - 1]
+  for to in outline {
+    edge = to - from
+    along = if to == from { 0.0 } else { (spot - from).dot(edge) / edge.length_squared() }
+    least = min(least, (from + edge.scale(along.clamp(0.0, 1.0)) - spot).length_squared())
+    from = to
+  }
+
+  least.sqrt()
+}
+
 // The SVG's numbers have four decimal places.
 pub fn are_close(a: [Spot], b: [Spot]) -> Bool {
   a.size == b.size and List.filled_by(a.size, i => (a[i] - b[i]).length()).all(gap => gap < 1e-4)

@@ -3,7 +3,7 @@ import vectors { vec3 }
 import ./groups { Group }
 import ./motif
 import ./paper { Spot }
-import ./picture { Picture, are_alike, are_close }
+import ./picture { Picture, are_alike, are_close, is_one_to_one }
 import ./schemes
 
 const inks: List<Text> = ["#d1495b", "#edae49", "#00798c", "#00065e"]
@@ -27,12 +27,6 @@ fn first_swatch(drawn: Motif, group: Group, names: [Text]) -> Text {
 // This uses as few colors as the group allows, which is quickest.
 fn first_picture(drawn: Motif, group: Group) -> Picture {
   picture.parse(first_swatch(drawn, group, inks[..if group == :p3 { 3 } else { 2 }]))
-}
-
-// Whether the pairs never match one color with two others, in either direction.
-fn is_one_to_one(pairs: [(Text, Text)]) -> Bool {
-  distinct = Set.of(pairs).keys()
-  distinct.all(a => distinct.all(b => (a.0 == b.0) == (a.1 == b.1)))
 }
 
 test "moving the picture onto itself trades its colors in the same way everywhere" {
