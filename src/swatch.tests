@@ -1,10 +1,12 @@
 // These tests read the finished pictures back, and judge them only by what's drawn.
 import vectors { vec3 }
+import ./extra_moves { flips, turns, turns_but_the_half_turn }
 import ./groups { Group }
 import ./motif
 import ./paper { Spot }
 import ./picture { Picture, are_alike, are_close, is_one_to_one }
 import ./schemes
+import ./shapes { Rosette, Shape }
 
 const inks: List<Text> = ["#d1495b", "#edae49", "#00798c", "#00065e"]
 
@@ -156,6 +158,60 @@ test "the swatch shows any polygon that way" (group: Group, points: List<(i8, i8
   polygon = points.map(((x, y)) => vec2(F64(x), F64(y)))
   drawn = motif.parse(motif_text(polygon)) catch :too_few_points | :flat { return }
   expect_motif_shown(polygon, drawn, group)
+}
+
+test "the named shapes' paper misses every other move by 4 pixels" {
+  set_time_limit(120s)
+
+  (shape, group) = (each(Shape.all), each(Group.all))
+  drawn = motif.parse(shapes.text(shapes.turned(shape.corners(), each(0.0, -10.0, 45.0))))
+  other_turns: List<extra_moves.Moves> = if group == :p1 and shape.has_half_turn {
+    turns_but_the_half_turn
+  } else {
+    [turns]
+  }
+
+  expect extra_moves.find(first_picture(drawn, group), other_turns + [flips], 4.0) is none
+}
+
+// Whether a rosette reaches nearly as far in every direction.
+fn is_nearly_round(corners: [Spot]) -> Bool {
+  reaches = List.filled_by(360, degrees => {
+    shapes.turned(corners, F64(degrees)).map(corner => corner.x).max() else panic("no corners")
+  })
+
+  widest = reaches.max() else panic("no directions")
+  reaches.all(reach => reach > 0.9 * widest)
+}
+
+test "no symmetric motif adds a move to its group" (rosette: Rosette, group: Group) {
+  drawn = motif.parse(shapes.text(rosette.corners())) catch :too_few_points | :flat { return }
+  shown = first_picture(drawn, group)
+  expect extra_moves.find(shown, extra_moves.slides(shown), 4.0) is none
+  if is_nearly_round(rosette.corners()) { return }
+
+  other_turns: List<extra_moves.Moves> = if group == :p1 {
+    turns_but_the_half_turn
+  } else {
+    [turns]
+  }
+
+  expect extra_moves.find(shown, other_turns + [flips], 1.0) is none
+}
+
+test "even a round motif adds no slide" {
+  drawn = motif.parse(shapes.text(shapes.ring([vec2(1.0, 0.0)], each(8, 12, 60))))
+  shown = first_picture(drawn, each(Group.all))
+  expect extra_moves.find(shown, extra_moves.slides(shown), 4.0) is none
+}
+
+test "the search for other moves finds those that can't be helped" {
+  zed = first_picture(motif.parse(Shape.zed.points), :p1)
+  half_turn = extra_moves.find(zed, [turns], 0.1) else panic("the half turn wasn't found")
+  expect (half_turn.degrees - 180.0).abs() < 0.5
+
+  disc = first_picture(motif.parse(shapes.text(shapes.ring([vec2(1.0, 0.0)], 60))), :pg)
+  expect extra_moves.find(disc, [flips], 0.1) is not none
 }
 
 // paper.tests shows that these tiles cover the swatch once.
