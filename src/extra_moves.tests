@@ -6,8 +6,8 @@ import vectors { vec2 }
 import ./paper { Spot }
 import ./picture { Picture, box_center, distance_to }
 
-// The nearby copies have their centers this close to the first one's, so they're its neighbors.
-const nearby = 130.0
+// The nearby copies have their centers this close to the first one's, which is about two tiles.
+const nearby = 170.0
 
 // Stands for every move that may flip y, then turns about the first copy's center, then slides.
 pub data Moves {
@@ -45,20 +45,20 @@ pub fn slides(shown: Picture) -> List<Moves> {
 // Lengths are from the first copy's center.
 data Copy { outline: List<Spot>, center: Spot, radius: F64 }
 
-// Returns one of these moves that takes every corner of the nearby copies to within so many pixels
-// of a copy's ink. Returns none only if there is none, since it rules out whole ranges.
+// Returns one of these moves that lays each nearby copy on some copy, with no corner so many pixels
+// outside it. Returns none only if there is none, since it rules out whole ranges.
 pub fn find(shown: Picture, among: [Moves], pixels: F64) -> Moves? {
   origin = box_center(shown.motif)
   copies = shown.outlines()
     .map(outline => copy_of(outline.map(corner => corner - origin)))
-    .filter(other => other.center.length() < 3.0 * nearby)
+    .filter(other => other.center.length() < 2.0 * nearby)
     .sorted_by(other => other.center.length())
-  others = copies[1..].filter(other => other.center.length() < nearby).flat_map(c => c.outline)
+  neighbors = copies[1..].filter(other => other.center.length() < nearby)
 
   var pending = copy among
   while pending.pop() is some(moves) {
-    if copies[0].outline.any(corner => moves.all_miss(corner, copies[..1], pixels)) { continue }
-    if others.any(corner => moves.all_miss(corner, copies, pixels)) { continue }
+    if moves.all_miss(copies[0], copies[0], pixels) { continue }
+    if neighbors.any(from => copies.all(to => moves.all_miss(from, to, pixels))) { continue }
     if moves.leeway(nearby) < 0.05 { return moves }
     pending.extend(moves.split())
   }
@@ -77,14 +77,15 @@ fn Moves.leeway(self, radius: F64) -> F64 {
   @pixels_either_way * 2.0.sqrt() + @degrees_either_way.to_radians() * radius
 }
 
-fn Moves.all_miss(self, corner: Spot, copies: [Copy], pixels: F64) -> Bool {
+// Whether all these moves leave a corner of one copy at least so many pixels from another's ink.
+fn Moves.all_miss(self, from: Copy, to: Copy, pixels: F64) -> Bool {
   angle = @degrees.to_radians()
-  flipped = if @is_flipped { vec2(corner.x, -corner.y) } else { corner }
-  moved = flipped.rotate(vec2(angle.cos(), angle.sin())) + @slide
-  gap = pixels + @leeway(corner.length())
-  copies.all(other => {
-    (moved - other.center).length() >= other.radius + gap
-      or (distance_to(other.outline, moved) >= gap and not is_filled(other.outline, moved))
+  turn = vec2(angle.cos(), angle.sin())
+  from.outline.any(corner => {
+    moved = (if @is_flipped { vec2(corner.x, -corner.y) } else { corner }).rotate(turn) + @slide
+    gap = pixels + @leeway(corner.length())
+    (moved - to.center).length() >= to.radius + gap
+      or (distance_to(to.outline, moved) >= gap and not is_filled(to.outline, moved))
   })
 }
 

@@ -1,9 +1,11 @@
 // Puts the motif in the first tile. Tiles don't overlap, so then no two copies can.
+part askew
+
 import vectors { vec2, vec3 }
 import ./groups { Pattern }
-import ./hull
+import ./hull { Hull }
 import ./motif { Motif }
-import ./paper { Paper, Spot }
+import ./paper { Paper, Spot, Transform }
 
 // The space between the motif and its tile's edges, in pixels.
 const margin = 2.0
@@ -18,9 +20,15 @@ data Fit { center: Spot, scale: F64 }
 // One edge of the tile allows a fit if outward.dot(center) + extent * scale <= distance.
 data Limit { outward: Spot, extent: F64, distance: F64 }
 
-// Returns the motif's corners on paper, as large as the tile allows. In a square tile it stays
-// upright. The other tiles' groups turn it every way in any case, so there it's turned to fit.
+// Returns the motif's corners on paper.
 pub fn place(drawn: Motif, pattern: Pattern) -> List<Spot> {
+  largest = fill_tile(drawn, pattern)
+  if drawn.is_symmetric { set_askew(largest, pattern) } else { largest }
+}
+
+// Makes the motif as large as the tile allows. In a square tile it stays upright. The other tiles'
+// groups turn it every way in any case, so there it's turned to fit.
+fn fill_tile(drawn: Motif, pattern: Pattern) -> List<Spot> {
   tile = Paper(pattern).outline(pattern.tile)
   var corners = drawn.corners, best = largest_fit(corners, tile)
   if not pattern.has_square_tile() {
@@ -41,7 +49,7 @@ pub fn place(drawn: Motif, pattern: Pattern) -> List<Spot> {
 // A fit has three unknowns, so the largest touches three edges. If several are as large, the motif
 // can slide between them, and it goes in the middle.
 fn largest_fit(corners: [Spot], tile: [Spot]) -> Fit {
-  limits = List.filled_by(tile.size, i => edge_limit(corners, tile[i], tile[(i + 1) % tile.size]))
+  limits = edge_limits(corners, tile)
   var fits = List<Fit>()
   for i in 0..limits.size {
     for j in 0..i {
@@ -57,6 +65,10 @@ fn largest_fit(corners: [Spot], tile: [Spot]) -> Fit {
   var sum = vec2(0.0, 0.0)
   for fit in ties { sum += fit.center }
   Fit { center: sum.scale(1.0 / F64(ties.size)), scale: largest.scale }
+}
+
+fn edge_limits(corners: [Spot], tile: [Spot]) -> List<Limit> {
+  List.filled_by(tile.size, i => edge_limit(corners, tile[i], tile[(i + 1) % tile.size]))
 }
 
 fn edge_limit(corners: [Spot], from: Spot, to: Spot) -> Limit {

@@ -1,21 +1,45 @@
 import ./groups { Group }
+import ./shapes { Rosette, Shape }
 
 fn expect_fit(drawn: Motif, group: Group) {
   pattern = group.pattern()
   tile = Paper(pattern).outline(pattern.tile)
-  placed = place(drawn, pattern)
+  (largest, placed) = (fill_tile(drawn, pattern), place(drawn, pattern))
 
-  // It keeps clear of every edge, and comes right up to at least two.
-  gaps = List.filled_by(tile.size, i => {
+  // At its largest, it keeps clear of every edge, and comes right up to at least two.
+  expect gaps(largest, tile).all(gap => gap > 1.999)
+  expect gaps(largest, tile).count(gap => gap < 2.001) >= 2
+  expect_same_shape(drawn, largest)
+
+  if drawn.is_symmetric {
+    expect_same_shape(drawn, placed)
+    expect_askew(largest, placed, tile)
+  } else {
+    expect placed == largest
+  }
+}
+
+fn expect_askew(largest: [Spot], placed: [Spot], tile: [Spot]) {
+  expect gaps(placed, tile).all(gap => gap > 1.999)
+  expect spread(placed) >= spread(largest) * 2.0 / 3.0
+  expect (Hull(placed).middle - average(tile)).length() > 3.999
+
+  far = largest.find_max_by(corner => (corner - largest[0]).length()) else panic("no corners")
+  (before, after) = (largest[far] - largest[0], placed[far] - placed[0])
+  expect 4.999 < before.cross(after).atan2(before.dot(after)).to_degrees().abs() <= 20.0
+}
+
+// Returns how far the corners keep from each of the tile's edges.
+fn gaps(corners: [Spot], tile: [Spot]) -> List<F64> {
+  List.filled_by(tile.size, i => {
     edge = tile[(i + 1) % tile.size] - tile[i]
-    placed.map(corner => edge.cross(corner - tile[i]) / edge.length()).min()
+    corners.map(corner => edge.cross(corner - tile[i]) / edge.length()).min()
       else panic("no corners")
   })
+}
 
-  expect gaps.all(gap => gap > 1.999)
-  expect gaps.count(gap => gap < 2.001) >= 2
-
-  // It has the same shape, and isn't mirrored.
+// It mustn't be mirrored either.
+fn expect_same_shape(drawn: Motif, placed: [Spot]) {
   scale = spread(placed) / spread(drawn.corners)
   expect scale > 15.0
   for i in 0..placed.size {
@@ -30,7 +54,10 @@ fn expect_fit(drawn: Motif, group: Group) {
 
 fn spread(corners: [Spot]) -> F64 { corners.sum(corner => (corner - corners[0]).length()) }
 
-test "any motif fills its tile, and keeps its shape" (group: Group, points: List<(i8, i8)>) {
+test "any motif fills its tile or is set askew, and keeps its shape" (
+  group: Group,
+  points: List<(i8, i8)>,
+) {
   drawn = motif.parse(points.map(((x, y)) => "{x},{y}").join(" ")) catch _ { return }
   expect_fit(drawn, group)
 }
@@ -38,6 +65,31 @@ test "any motif fills its tile, and keeps its shape" (group: Group, points: List
 test "squares and slivers fit in every group" {
   text = each("0,0 1,0 1,1 0,1", "0,0 1,0 0,1e-8", "0,0 0,1 1e-7,0", "0,0 1,1 1,1.00000001")
   expect_fit(motif.parse(text), each(Group.all))
+}
+
+test "any symmetric motif is set askew in its tile" (group: Group, rosette: Rosette) {
+  drawn = motif.parse(shapes.text(rosette.corners())) catch :too_few_points | :flat { return }
+  expect drawn.is_symmetric
+  expect_fit(drawn, group)
+}
+
+test "the named shapes are set askew in every group" {
+  expect_fit(motif.parse(each(Shape.all).points), each(Group.all))
+}
+
+// No motif has less room to lean and to move than one that leaves none of its tile empty.
+test "even a motif of the tile's own shape can be set askew" {
+  pattern = each(Group.all).pattern()
+  tile = Paper(pattern).outline(pattern.tile)
+  largest = fill_tile(motif.parse(shapes.text(tile)), pattern)
+  expect_askew(largest, set_askew(largest, pattern), tile)
+}
+
+test "a symmetric motif gets the same placing however its corners are listed" {
+  pattern = each(Group.all).pattern()
+  placed = place(motif.parse("0,0 2,0 2,2 0,2"), pattern)
+  relisted = place(motif.parse("2,2 2,0 0,0 0,2 1,2"), pattern)
+  for i, j in [2, 1, 0, 3] { expect (relisted[i] - placed[j]).length() < 1e-6 }
 }
 
 test "in a square tile, the motif is upright and centered" {
@@ -49,7 +101,7 @@ test "in a square tile, the motif is upright and centered" {
 
 test "in a triangle, the motif is turned to make it larger" {
   // This is the tile's own shape, but upside down. The tile's short sides are 113 pixels long.
-  placed = place(motif.parse("1,1 0,1 1,0"), Group.p4g.pattern())
+  placed = fill_tile(motif.parse("1,1 0,1 1,0"), Group.p4g.pattern())
   expect (placed[1] - placed[0]).length() > 106.0
 }
 

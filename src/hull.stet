@@ -6,16 +6,27 @@ pub type Hull {
   // This is the Steiner point. Every mirror or turn of the shape leaves it in place, and unlike an
   // average of the corners, it doesn't depend on how they're listed.
   pub readonly middle: Spot,
+  reaches: List<F64>,  // These are from the middle, in the direction of each whole degree.
 }
 
+const directions: List<Spot> = List.filled_by(360, degrees => paper.direction(F64(degrees)))
+
 pub fn Hull.new(spots: [Spot]) -> Hull {
-  var middle = vec2(0.0, 0.0)
-  for degrees in 0..360 {
-    outward = paper.direction(F64(degrees))
-    middle += outward.scale(reach(spots, outward) / 180.0)
+  var reaches = directions.map(outward => reach(spots, outward)), middle = vec2(0.0, 0.0)
+  for i, outward in directions { middle += outward.scale(reaches[i] / 180.0) }
+  for i, outward in directions { reaches[i] -= outward.dot(middle) }
+  Hull { middle, reaches }
+}
+
+// Returns how far the hull sticks out of itself after a mirror or a turn at its middle, which is
+// given by where it takes each direction. The shape inside misses by at least as much.
+pub fn Hull.miss(self, moved_degrees: fn(Int) -> Int) -> F64 {
+  var most = 0.0
+  for degrees, before in @reaches {
+    most = max(most, before - @reaches[moved_degrees(degrees).floor_mod(360)])
   }
 
-  Hull { middle }
+  most
 }
 
 // Returns how far the spots reach in a direction.
@@ -28,4 +39,10 @@ pub fn reach(spots: [Spot], outward: Spot) -> F64 {
 test "the middle of a rectangle is its center, whatever else is listed inside it" {
   spots = [vec2(1.0, 2.0), vec2(2.0, 2.0), vec2(7.0, 2.0), vec2(7.0, 4.0), vec2(1.0, 4.0)]
   expect (Hull(spots).middle - vec2(4.0, 3.0)).length() < 1e-9
+}
+
+test "a rectangle lies on itself only after its own mirrors and turns" {
+  box = Hull([vec2(1.0, 2.0), vec2(7.0, 2.0), vec2(7.0, 4.0), vec2(1.0, 4.0)])
+  expect box.miss(degrees => degrees + 180) < 1e-9 and box.miss(degrees => -degrees) < 1e-9
+  expect (box.miss(degrees => degrees + 90) - 2.0).abs() < 1e-9
 }

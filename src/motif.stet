@@ -1,9 +1,10 @@
 // Reads the designer's polygon.
 import vectors { vec2 }
 import ./paper { Spot }
+import ./symmetry
 
 // The corners are centered on the origin, and scaled so that the longer side runs from -1 to 1.
-pub type Motif { pub readonly corners: List<Spot> }
+pub type Motif { pub readonly corners: List<Spot>, pub readonly is_symmetric: Bool }
 
 pub type Problem = not_a_number(line: Size, word: Text) | missing_y | too_few_points | flat
 
@@ -27,7 +28,7 @@ pub fn parse(text: Str) -> Motif {
   points = List.filled_by(numbers.size / 2, i => vec2(numbers[2 * i], numbers[2 * i + 1]))
   corners = normalized(points) else fail Problem.flat
   if is_flat(corners) { fail Problem.flat }
-  Motif { corners }
+  Motif { corners, is_symmetric: symmetry.is_symmetric(corners) }
 }
 
 fn read_numbers(text: Str) -> List<F64> {

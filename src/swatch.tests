@@ -127,10 +127,8 @@ const upright_groups: List<Group> = [:p1, :p2, :pm, :pg, :cm, :pmm, :pmg, :pgg, 
 fn expect_motif_shown(polygon: [Spot], drawn: Motif, group: Group) {
   shown = first_picture(drawn, group)
   degrees = shown.expect_shape(polygon)
-  allowed = if upright_groups.has(group) { 0.0 } else { (degrees / 5.0).round() * 5.0 }
-  expect (degrees - allowed).abs() < 0.01
 
-  // It keeps clear of each edge of the tile that the key draws, and comes right up to at least two.
+  // It keeps clear of each edge of the tile that the key draws.
   tile = shown.panels[0].sketch.first_tile
   gaps = List.filled_by(tile.size, i => {
     edge = tile[(i + 1) % tile.size] - tile[i]
@@ -139,10 +137,16 @@ fn expect_motif_shown(polygon: [Spot], drawn: Motif, group: Group) {
   })
 
   expect gaps.all(gap => gap > 1.999)
+  if drawn.is_symmetric {
+    if upright_groups.has(group) { expect 4.99 < degrees.abs() <= 20.0 }
+    return
+  }
+
+  // Any other motif is upright or turned to fit, and comes right up to at least two edges.
+  allowed = if upright_groups.has(group) { 0.0 } else { (degrees / 5.0).round() * 5.0 }
+  expect (degrees - allowed).abs() < 0.01
   expect gaps.count(gap => gap < 2.001) >= 2
 }
-
-fn motif_text(polygon: [Spot]) -> Text { polygon.map(corner => "{corner.x},{corner.y}").join(" ") }
 
 test "the swatch shows the designer's polygon, undistorted and inside its tile" {
   polygon: List<Spot> = each(
@@ -150,13 +154,14 @@ test "the swatch shows the designer's polygon, undistorted and inside its tile" 
     // It crosses itself.
     [vec2(-7.5, 100.0), vec2(-6.0, 109.0), vec2(-7.0, 109.5), vec2(-6.25, 101.0)],
     [vec2(0.0, 0.0), vec2(1.0, 0.0), vec2(0.0, 1e-8)],
+    Shape.heart.corners(),
   )
-  expect_motif_shown(polygon, motif.parse(motif_text(polygon)), each(Group.all))
+  expect_motif_shown(polygon, motif.parse(shapes.text(polygon)), each(Group.all))
 }
 
 test "the swatch shows any polygon that way" (group: Group, points: List<(i8, i8)>) {
   polygon = points.map(((x, y)) => vec2(F64(x), F64(y)))
-  drawn = motif.parse(motif_text(polygon)) catch :too_few_points | :flat { return }
+  drawn = motif.parse(shapes.text(polygon)) catch :too_few_points | :flat { return }
   expect_motif_shown(polygon, drawn, group)
 }
 

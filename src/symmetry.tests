@@ -1,7 +1,7 @@
 import ./motif
 import ./shapes { Rosette, Shape }
 
-fn is_symmetric_text(points: Str) -> Bool { is_symmetric(motif.parse(points).corners) }
+fn is_symmetric_text(points: Str) -> Bool { motif.parse(points).is_symmetric }
 
 test "the named shapes are symmetric at any angle" {
   expect is_symmetric(shapes.turned(each(Shape.all).corners(), each(0.0, 12.3, 45.0, 101.87)))
@@ -22,7 +22,7 @@ test "any outline with a mirror or a turn is symmetric, however it's listed" (
   if is_backward { corners.reverse() }
   listed = List.filled_by(corners.size, i => corners[(i + Int(start)) % corners.size])
   drawn = motif.parse(shapes.text(listed)) catch :too_few_points | :flat { return }
-  expect is_symmetric(drawn.corners)
+  expect drawn.is_symmetric
 }
 
 test "a saw blade has a turn, whatever its number of teeth" {
