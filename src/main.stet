@@ -74,6 +74,7 @@ fn run(options: Options) {
 
   // Nothing is printed until all is saved, so that `| head` can't cut the work short.
   var report: List<Text> = [wording.summary(options.group, inks.count(), found.size)]
+  if drawn.is_symmetric { report.push(wording.askew_notice) }
   for index, scheme in found {
     colored = coloring.spread(pattern, scheme, first)
       else panic("a scheme that respects the rules has a coloring")

@@ -4,6 +4,7 @@ import server/scenarios { CommandResult, read_file, run_command, write_file }
 import ./motion
 import ./paper { Paper }
 import ./picture
+import ./shapes { Shape }
 
 fn with_tool(scene: fn()) {
   scenarios.run(main, autostart: false, files: [("flag", "0,0 4,1 1,3\n")], scene)
@@ -118,12 +119,193 @@ test "a saved swatch shows the polygon in the motif's file" with scenarios {
 test "a heart in pm gives seven different papers" with scenarios {
   run_as_written()
   with_tool(() => {
-    write_file("heart.txt", "0,3 -4,-1 -4,-3 -2,-4 0,-2 2,-4 4,-3 4,-1\n")
+    write_file("heart.txt", Shape.heart.points)
     expect run_command("heart.txt pm red teal -o out").exit_code == 0
 
     papers = List.filled_by(7, i => picture.parse(saved("out/pm-2-colors-0{i + 1}.svg")))
     firsts = papers.map(shown => papers.find_where(other => shown.repeats(other)))
     expect firsts == [0, 1, 2, 3, 4, 5, 6]
+  })
+}
+
+fn expect_list(motif_text: Str, arguments: Str, expected: Str) {
+  with_tool(() => {
+    write_file("motif.txt", motif_text)
+    expect run_command("motif.txt {arguments} -o out") == CommandResult { stdout: expected }
+  })
+}
+
+test "says that a heart is set askew, and lists its schemes as usual" with scenarios {
+  expected = """
+    pm has 7 schemes with 2 colors.
+    The motif is symmetric, so it's set askew in its tile.
+
+    pm-2-colors-01.svg
+      left mirror: no change
+      right mirror: no change
+      slide down: red <-> teal
+
+    pm-2-colors-02.svg
+      left mirror: no change
+      right mirror: red <-> teal
+      slide down: no change
+
+    pm-2-colors-03.svg
+      left mirror: no change
+      right mirror: red <-> teal
+      slide down: red <-> teal
+
+    pm-2-colors-04.svg
+      left mirror: red <-> teal
+      right mirror: no change
+      slide down: no change
+
+    pm-2-colors-05.svg
+      left mirror: red <-> teal
+      right mirror: no change
+      slide down: red <-> teal
+
+    pm-2-colors-06.svg
+      left mirror: red <-> teal
+      right mirror: red <-> teal
+      slide down: no change
+
+    pm-2-colors-07.svg
+      left mirror: red <-> teal
+      right mirror: red <-> teal
+      slide down: red <-> teal
+
+    """
+  expect_list(Shape.heart.points, "pm red teal", expected)
+}
+
+test "a tree that lies on its side is symmetric" with scenarios {
+  expected = """
+    p1 has 3 schemes with 2 colors.
+    The motif is symmetric, so it's set askew in its tile.
+
+    p1-2-colors-01.svg
+      slide right: no change
+      slide down and right: green <-> gold
+
+    p1-2-colors-02.svg
+      slide right: green <-> gold
+      slide down and right: no change
+
+    p1-2-colors-03.svg
+      slide right: green <-> gold
+      slide down and right: green <-> gold
+
+    """
+  expect_list("0,0 4,3 4,1 8,4 8,1 10,1 10,-1 8,-1 8,-4 4,-1 4,-3\n", "p1 green gold", expected)
+}
+
+test "a Z is symmetric, though it has no mirror" with scenarios {
+  expected = """
+    p4 has 3 schemes with 2 colors.
+    The motif is symmetric, so it's set askew in its tile.
+
+    p4-2-colors-01.svg
+      upper quarter turn: no change
+      lower quarter turn: red <-> teal
+
+    p4-2-colors-02.svg
+      upper quarter turn: red <-> teal
+      lower quarter turn: no change
+
+    p4-2-colors-03.svg
+      upper quarter turn: red <-> teal
+      lower quarter turn: red <-> teal
+
+    """
+  expect_list("0,0 2,0 2,2 3,2 3,3 1,3 1,1 0,1\n", "p4 red teal", expected)
+}
+
+test "a heart that's traced with a small slip is symmetric" with scenarios {
+  expected = """
+    p6 has 2 schemes with 3 colors.
+    The motif is symmetric, so it's set askew in its tile.
+
+    p6-3-colors-01.svg
+      sixth turn: gold <-> teal
+      lower third turn: red -> gold -> teal -> red
+
+    p6-3-colors-02.svg
+      sixth turn: red -> gold -> teal -> red
+      lower third turn: red -> teal -> gold -> red
+
+    """
+  expect_list("4,-3 2.02,-4 0,-2 -2,-4 -4,-3 -4,-1 -3,0 0,3 4,-1\n", "p6 red gold teal", expected)
+}
+
+test "a kite whose mirror is a diagonal is symmetric" with scenarios {
+  expected = """
+    p4g has 3 schemes with 2 colors.
+    The motif is symmetric, so it's set askew in its tile.
+
+    p4g-2-colors-01.svg
+      quarter turn: no change
+      diagonal mirror: red <-> teal
+
+    p4g-2-colors-02.svg
+      quarter turn: red <-> teal
+      diagonal mirror: no change
+
+    p4g-2-colors-03.svg
+      quarter turn: red <-> teal
+      diagonal mirror: red <-> teal
+
+    """
+  expect_list("0,0 3,1 7,7 1,3\n", "p4g red teal", expected)
+}
+
+test "with no scheme, nothing is said of a symmetric motif" with scenarios {
+  expect_list(Shape.heart.points, "p3 red teal", "No scheme exists for p3 with 2 colors.\n")
+}
+
+test "nothing is said of a motif that isn't symmetric" with scenarios {
+  expected = """
+    p4 has 3 schemes with 2 colors.
+
+    p4-2-colors-01.svg
+      upper quarter turn: no change
+      lower quarter turn: red <-> teal
+
+    p4-2-colors-02.svg
+      upper quarter turn: red <-> teal
+      lower quarter turn: no change
+
+    p4-2-colors-03.svg
+      upper quarter turn: red <-> teal
+      lower quarter turn: red <-> teal
+
+    """
+  expect_list("0,0 6,2 1,4 1,9 0,9\n", "p4 red teal", expected)
+}
+
+test "accepts close colors, and numbers with only commas between them" with scenarios {
+  expected = """
+    p6 has 1 scheme with 2 colors.
+
+    p6-2-colors-01.svg
+      sixth turn: #f00 <-> #fe0000
+      lower third turn: no change
+
+    """
+  expect_list("0,0,6,2,1,4,1,9,0,9\n", "p6 #f00 #fe0000", expected)
+}
+
+test "a symmetric motif has one placing, whatever the colors and the scheme" with scenarios {
+  run_as_written()
+  with_tool(() => {
+    write_file("heart", Shape.heart.points)
+    expect run_command("heart p6 red gold -o out").exit_code == 0
+    expect run_command("heart p6 navy teal gold -o out --first gold").exit_code == 0
+
+    placed = picture.parse(saved("out/p6-2-colors-01.svg")).motif
+    for number in 1..=2 {
+      expect picture.parse(saved("out/p6-3-colors-0{number}.svg")).motif == placed
+    }
   })
 }
 

@@ -11,6 +11,8 @@ pub fn summary(group: Group, count: ColorCount, scheme_count: Size) -> Text {
   "{group.name} has {scheme_count.with_noun("scheme", "schemes")} with {count} colors."
 }
 
+pub const askew_notice = "The motif is symmetric, so it's set askew in its tile."
+
 // Returns a line for each basic move.
 pub fn scheme_lines(pattern: Pattern, scheme: [Trade], inks: Palette) -> List<Text> {
   List.filled_by(scheme.size, i => "{pattern.moves[i].name}: {trade_text(scheme[i], inks)}")
