@@ -10,9 +10,14 @@ import ./shapes { Rosette, Shape }
 
 const inks: List<Text> = ["#d1495b", "#edae49", "#00798c", "#00065e"]
 
-fn pictures(group: Group, count: Int, first: Color = 0) -> List<Picture> {
+fn pictures(
+  group: Group,
+  count: Int,
+  first: Color = 0,
+  points: Str = "0,0 4,1 1,3",
+) -> List<Picture> {
   pattern = group.pattern()
-  design = Design(motif.parse("0,0 4,1 1,3"), pattern, palette.parse(inks[..count]))
+  design = Design(motif.parse(points), pattern, palette.parse(inks[..count]))
   schemes.find(pattern, count).map(scheme => {
     colored = coloring.spread(pattern, scheme, first) else panic("there's no coloring")
     picture.parse(design.draw(colored, "A title"))
@@ -61,6 +66,15 @@ test "no two swatches differ only by color names" {
       expect first.map(drawn => drawn.transform) == second.map(drawn => drawn.transform)
       expect not is_one_to_one(List.filled_by(first.size, k => (first[k].fill, second[k].fill)))
     }
+  }
+}
+
+test "no swatch of a heart or a star is an earlier one, slid sideways and renamed" {
+  set_time_limit(120s)
+
+  swatches = pictures(each(Group.all), each(2..=4), points: each(Shape.heart, :six_star).points)
+  for i, shown in swatches {
+    expect swatches.find_where(other => shown.repeats(other)) == i
   }
 }
 

@@ -39,6 +39,7 @@ awk 'BEGIN {
 }' > flower
 expect_exit 0 "$PROGRAM" flower p3 red gold teal -o flowers
 expect_text flowers/p3-3-colors-04.svg '</svg>'
+expect_text out 'The motif is symmetric'
 
 # Standard output is a full disk, and then a pipe that nobody reads.
 expect_exit 101 sh -c '"$0" "$@" > /dev/full' "$PROGRAM" flag p1 red gold -o unlisted
