@@ -1,22 +1,23 @@
 # Notes
 
 ## Open questions
-- **Should a symmetric motif be refused?** It isn't. Its swatch has every move of the group that was
-  asked for, but may have more, as when a heart in p1 makes a pattern with mirrors. Those extra moves
-  needn't trade the colors consistently, and with a heart they don't on 126 of the 294 swatches. Two
-  swatches can even be the same paper slid sideways, as a heart's schemes 2 and 4 are in pm with two
-  colors. The alternatives are to warn, to refuse, or to tilt such a motif and set it off center.
+- **Should a motif that only looks symmetric be set askew?** It isn't, since the owner's test is on
+  the outline, to about a hundredth. So a heart that's 2% lopsided gives papers that are only a
+  pixel or two from repeating. An outline that crosses itself can even fill a symmetric shape, with
+  its lopsided lines hidden inside, and then two papers look the same. The alternatives are a looser
+  limit, and testing the filled shape. Either would change swatches that the owner wants kept.
 
 ## Rules that must always hold
 1. A copy gets the same color whichever sequence of moves reaches it.
 2. Every move of the group trades the colors in the same way all over the paper.
 3. Every scheme uses all the colors that I asked for, and I can see them all on its swatch.
-4. No two schemes differ only by color names.
+4. No two schemes differ only by color names. No swatch is another one from the same run, slid
+   sideways or with its colors renamed, even if my motif is symmetric.
 5. No scheme is missed, and when none exists, the command says so.
-6. The swatch shows my motif, undistorted, in the group that I asked for, with no copy missing or
-   lying on another.
+6. Every copy is my motif, undistorted, and none is missing or lies on another.
 7. A swatch and its key show the scheme that's printed under its file name, and a move's name says
    what the move does and where.
+8. The paper has the group that I asked for and no more, but for the two limits in README.md.
 
 ## Other rules
 - A scheme is a way of trading colors. It gets one swatch, and `--first` draws its other pictures
@@ -25,6 +26,11 @@
 - The command places the motif, so copies never touch or interlock.
 - The motif is made as large as its tile allows, with a small margin. It stays upright in the groups
   with square tiles (p1 to cmm, and p4). In the others it's turned, in steps of 5°, to fit best.
+  A symmetric motif is set askew from there. It has to keep the margin and two thirds of its length,
+  and may lean by 20° at most.
+- The line that says that a motif is set askew comes just under the count of schemes. It's left out
+  when no scheme exists.
+- A motif that's so thin that it looks like a line counts as symmetric.
 - Turns are clockwise. Words such as "left" and "lower" place a mirror or a turn's center on the
   first copy's tile.
 - A motif needs three points that aren't on one line. Its outline may cross itself.

@@ -22,9 +22,7 @@ That prints:
 With `p4` in place of `p6`, it prints `No scheme exists for p4 with 3 colors.`
 
 - **The motif** is a text file of `x,y` corners, as in an SVG polygon, with y running down the page.
-  A `#` begins a comment. Its size and position don't matter. A symmetric motif, such as a heart, can
-  give the pattern more mirrors or slides than the group has, and those may not trade the colors
-  consistently.
+  A `#` begins a comment. Its size and position don't matter.
 - **The groups** are p1, p2, pm, pg, cm, pmm, pmg, pgg, cmm, p4, p4m, p4g, p3, p3m1, p31m, p6 and p6m.
 - **The colors** are written as in CSS, such as `teal` or `'#e4572e'`.
 - **`--first COLOR`** gives another of your colors to the first copy, whose tile has a corner at the
@@ -34,6 +32,23 @@ With `p4` in place of `p6`, it prints `No scheme exists for p4 with 3 colors.`
 It exits with 0 even if no scheme exists, with 2 for wrong input, and with 3 if it can't save. If
 standard output can't be written, it exits with 101, except that a pipe whose reader has gone ends it
 quietly, which a shell shows as 141. The swatches are saved by then.
+
+## Symmetric motifs
+
+Upright in the middle of its tile, a heart or a star would give the pattern more moves than its
+group has. So a symmetric motif is set askew, and the list says so. It shrinks to three quarters of
+its length, leans by 5° to 19° from how it would stand, and moves off its tile's center. The placing
+depends only on the motif and the group, and the key shows it.
+
+A motif is symmetric if a mirror through its middle, or a turn of 120° to 180° about it, lays every
+point of its outline within 1.2% of its longer side from the outline. Angles are tried every quarter
+of a degree, on a grid of a thousandth of that side, so the limit is good to about 0.2% either way.
+It doesn't matter how the corners are listed. Lines that the fill hides count as outline.
+
+Two things can't be helped:
+- In p1, a motif that has a half turn keeps it.
+- A nearly round motif may keep extra mirrors and turns, though never an extra slide. It's nearly
+  round if a rubber band around it would be.
 
 ## How sure it is
 
@@ -53,7 +68,7 @@ Proved of every coloring that passes that check, on the endless plane:
 - A copy gets the same color whichever sequence of moves and inverses reaches it.
 - With a scheme from the search, every color appears somewhere, whichever the first copy has.
 - Two different schemes from the search never give colorings that differ only by color names, when
-  they're compared copy for copy. With a symmetric motif, one can still be another slid sideways.
+  they're compared copy for copy. That no swatch is another slid sideways is only tested.
 
 Proved of the colors, given a library that reads CSS colors correctly:
 - Those that are accepted are the ones that you listed, in order, opaque and all different, if only
@@ -63,8 +78,8 @@ Proved of the colors, given a library that reads CSS colors correctly:
 Proved of saving:
 - Each swatch is saved only after a check that its path doesn't lead to your motif's file.
 
-The proofs take the group's moves and rules as listed. They don't cover the drawing, or that each
-scheme is passed on to be colored, saved and printed.
+The proofs take the group's moves and rules as listed. They don't cover placing the motif, the
+drawing, or that each scheme is passed on to be colored, saved and printed.
 
 Only tested, for every group:
 - The listed moves and rules are those of the named group, and each move's name fits just one of
@@ -76,7 +91,14 @@ Only tested, for every group:
   first copy and the moved one.
 - The tiles cover the swatch once, at sampled spots, and each has one copy. On chosen and generated
   polygons, that copy is your motif, undistorted and inside its tile.
+- With a heart, a tree, five- and six-pointed stars, an equilateral triangle, a square, a diamond
+  or a Z, every mirror, glide, turn or slide that isn't the group's misses by 4 pixels or more, on
+  some copy within 170 pixels of the first. p1's half turn is the exception.
+- With round and generated symmetric motifs, every extra slide misses by 4 pixels too. But for the
+  two limits above, the generated ones' other extra moves miss by at least 1.
+- No swatch of the heart or the six-pointed star is another slid sideways and renamed.
 
 That every color stands out from the paper is tested on chosen and generated colors. Reading the
-motif is tested on generated numbers, comments and line endings. The refusals and what happens when
-a save fails are tested on examples. The tests read the SVG's text, and don't render it.
+motif is tested on generated numbers, comments and line endings. Finding a symmetry is tested on
+generated outlines, and its limit on examples. The refusals and what happens when a save fails are
+tested on examples too. The tests read the SVG's text, and don't render it.
