@@ -1,11 +1,11 @@
 # Notes
 
 ## Open questions
-- **Should a motif that only looks symmetric be set askew?** It isn't, since the owner's test is on
-  the outline, to about a hundredth. So a heart that's 2% lopsided gives papers that are only a
-  pixel or two from repeating. An outline that crosses itself can even fill a symmetric shape, with
-  its lopsided lines hidden inside, and then two papers look the same. The alternatives are a looser
-  limit, and testing the filled shape. Either would change swatches that the owner wants kept.
+- **Should `--size` count the line around each copy?** A swatch edges each copy with a line of its own
+  color, a pixel wide, so that thin parts show. A print scales that line with the rest, and `--size`
+  is measured between the corners, as asked. So the ink is 1% to 2.5% longer than the size. The
+  alternatives are to measure the ink, which would change every repeat's size, and to drop the line,
+  which would lose thin parts that the swatch shows.
 
 ## Rules that must always hold
 1. A copy gets the same color whichever sequence of moves reaches it.
@@ -18,6 +18,10 @@
 7. A swatch and its key show the scheme that's printed under its file name, and a move's name says
    what the move does and where.
 8. The paper has the group that I asked for and no more, but for the two limits in README.md.
+9. Repeats laid edge to edge, across and down, make the endless paper without a seam: every copy is
+   whole, and has the color that its scheme gives it.
+10. No narrower or shorter repeat would do that.
+11. What I print is the swatch that I chose, with all my colors, at the size that the command says.
 
 ## Other rules
 - A scheme is a way of trading colors. It gets one swatch, and `--first` draws its other pictures
@@ -31,6 +35,8 @@
 - The line that says that a motif is set askew comes just under the count of schemes. It's left out
   when no scheme exists.
 - A motif that's so thin that it looks like a line counts as symmetric.
+- A motif that only looks symmetric isn't set askew, so two of its papers can look alike. Examples are
+  a heart that's 2% lopsided, and an outline that crosses itself and hides its lopsided lines.
 - Turns are clockwise. Words such as "left" and "lower" place a mirror or a turn's center on the
   first copy's tile.
 - A motif needs three points that aren't on one line. Its outline may cross itself.
@@ -46,3 +52,14 @@
   the same name, which depends only on the group, the number of colors and the scheme's number. If
   that file is the motif, the save fails instead.
 - The list is printed once every swatch is saved. If a save fails, the earlier swatches stay.
+- `--print` saves a repeat, and then any sheet, by the same rules. A sheet from an earlier run stays
+  unless it's replaced. A refused request saves nothing, not even the folder.
+- A length is written with digits and at most one decimal point, so `1e2`, `+40` and `40mm` are
+  malformed. A sheet's two lengths have a small `x` between them.
+- A scheme's number is written with digits, as in `2` or `02`. Anything else, or 0, is refused even
+  when no scheme exists.
+- A roller takes the nearest whole number of repeats, a half upward and at least 1. The whole pattern
+  is rescaled to fit, on the sheet too, even if the motif's length leaves its range.
+- A sheet is refused unless it holds a whole copy of every color, at the final scale. A copy is whole
+  if the sheet's edges cut none of its ink, which includes the line around it.
+- The list rounds lengths to one decimal, a half upward.
