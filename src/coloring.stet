@@ -48,6 +48,29 @@ pub fn Coloring.color_at(self, place: Point) -> Color? {
   @colors.get(wrap(place))
 }
 
+// Returns the fewest strides that slide every copy onto a copy of the same color.
+pub fn Coloring.strides_to_repeat(self, stride: Point) -> Int {
+  claim result >= 1 and repeats_after(@colors, result * stride.x, result * stride.y)
+  claim every fewer in 1..result {
+    not repeats_after(@colors, fewer * stride.x, fewer * stride.y)
+  }
+
+  for count in 1..period {
+    if @is_kept_by_slide(count * stride.x, count * stride.y) { return count }
+  }
+
+  period
+}
+
+fn Coloring.is_kept_by_slide(self, x: Int, y: Int) -> Bool {
+  claim result == repeats_after(@colors, x, y)
+
+  @colors.all((place, _) => {
+    @color_at(point(place.x + x, place.y + y)) == @color_at(place)
+      and @color_at(point(place.x - x, place.y - y)) == @color_at(place)
+  })
+}
+
 fn wrap(place: Point) -> Point { point(place.x.floor_mod(period), place.y.floor_mod(period)) }
 
 // Gives each copy its color from the first sequence of steps that's found to reach it.
@@ -80,6 +103,13 @@ fn is_consistent(colors: Map<Point, Color>, steps: [Step]) -> Bool {
 
 spec fn color_in(colors: Map<Point, Color>, place: Place) -> Color? {
   colors.get(Point { x: place.x.floor_mod(period), y: place.y.floor_mod(period) })
+}
+
+// Whether a slide lays each anchor on one of the same color, and each bare place on a bare one.
+spec fn repeats_after(colors: Map<Point, Color>, x: Int, y: Int) -> Bool {
+  every place: Place {
+    color_in(colors, Place { x: place.x + x, y: place.y + y }) == color_in(colors, place)
+  }
 }
 
 // Whether each step takes each copy in the stored period to one that has the traded color.

@@ -51,3 +51,31 @@ test "a copy has the color that the moves on the way to it give" (
     }
   }
 }
+
+test "rows that are offset by half a tile repeat only once their colors line up too" {
+  coloring = spread(Group.p1.pattern(), [[1, 0, 2, 3], [0, 1, 2, 3]], 0) else panic("no coloring")
+  expect coloring.strides_to_repeat(point(1, 0)) == 12
+  expect coloring.strides_to_repeat(point(0, 1)) == 24
+}
+
+// An anchor doesn't show which way its copy faces, but a slide of the group keeps that.
+test "every coloring repeats by slides of its own group" {
+  pattern = each(Group.all).pattern()
+  count = each(2..=4)
+  var reached = Set<Motion>(), pending: List<Motion> = [motion.stay]
+  while pending.pop() is some(tile) {
+    if reached.has(tile) or max(tile.shift.x.abs(), tile.shift.y.abs()) > 120 { continue }
+    reached.add(tile)
+    for step in pattern.motions_both_ways() { pending.push(step.then(tile)) }
+  }
+
+  for scheme in schemes.find(pattern, count) {
+    for start in 0..count {
+      coloring = spread(pattern, scheme, start) else panic("two sequences disagree")
+      for stride in [pattern.grid.right, pattern.grid.down] {
+        strides = coloring.strides_to_repeat(stride)
+        expect reached.has(motion.slide(strides * stride.x, strides * stride.y))
+      }
+    }
+  }
+}

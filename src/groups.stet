@@ -20,7 +20,11 @@ pub type Group =
   | p6
   | p6m
 
-pub type Grid = square | hexagonal
+// Each column has the shortest stride on the grid that leads straight that way on the page.
+pub table Grid | right: Point | down: Point {
+  square       | point(1, 0)  | point(0, 1)
+  hexagonal    | point(1, 0)  | point(-1, 2)
+}
 
 // A name says where the move is, as seen from the first tile.
 pub data Move { name: Text, motion: Motion }
