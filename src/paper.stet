@@ -10,7 +10,7 @@ pub type Spot = Vec2<F64>
 pub const side = 960.0
 
 // Every tile has the area of a square with this side, whatever its shape.
-const tile_side = 80.0
+pub const tile_side = 80.0
 
 // Says where one step along each of the grid's axes leads.
 pub type Paper { across: Spot, down: Spot }
@@ -78,25 +78,31 @@ pub fn Paper.transform(self, m: Motion) -> Transform {
 
 // Returns the motion that leads from the first tile to each tile that may show on the swatch.
 pub fn Paper.visible_tiles(self, pattern: Pattern) -> List<Motion> {
-  // The way to a tile at the edge may lead through tiles that are off the swatch.
-  reach = side / 2.0 + 3.0 * tile_side
+  corner = vec2(side / 2.0, side / 2.0)
+  @tiles_between(pattern, -corner, corner)
+}
+
+// Does the same for any rectangle that has the middle in it or on its edge.
+pub fn Paper.tiles_between(self, pattern: Pattern, low: Spot, high: Spot) -> List<Motion> {
+  // The way to a tile at the edge may lead through tiles that are outside.
+  detour = vec2(3.0 * tile_side, 3.0 * tile_side)
   steps = pattern.motions_both_ways()
   var found = Set<Motion>(), pending: List<Motion> = [motion.stay]
   while pending.pop() is some(tile) {
-    if found.has(tile) or not @is_within(pattern, tile, reach) { continue }
+    if found.has(tile) or not @overlaps(pattern, tile, low - detour, high + detour) { continue }
     found.add(tile)
 
     // The step comes first, so that it leads to one of this tile's own neighbors.
     for step in steps { pending.push(step.then(tile)) }
   }
 
-  found.keys().filter(tile => @is_within(pattern, tile, side / 2.0))
+  found.keys().filter(tile => @overlaps(pattern, tile, low, high))
 }
 
-// Whether the box around a tile comes within this distance of the middle, along both axes.
-fn Paper.is_within(self, pattern: Pattern, tile: Motion, distance: F64) -> Bool {
-  (low, high) = bounds(pattern.tile.map(corner => @spot(tile.apply(corner))))
-  low.x < distance and low.y < distance and high.x > -distance and high.y > -distance
+// Whether the box around a tile overlaps the rectangle between two corners.
+fn Paper.overlaps(self, pattern: Pattern, tile: Motion, low: Spot, high: Spot) -> Bool {
+  (from, to) = bounds(pattern.tile.map(corner => @spot(tile.apply(corner))))
+  from.x < high.x and from.y < high.y and to.x > low.x and to.y > low.y
 }
 
 // Returns the top left and bottom right corners of the box around some spots.

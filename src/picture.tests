@@ -50,6 +50,69 @@ pub fn parse(svg: Str) -> Picture {
   }
 }
 
+// A repeat or a sheet. Its lengths are in millimeters.
+pub data Print {
+  size: Spot,
+  background: Text,
+  motif: List<Spot>,
+  stroke_width: F64,
+  copies: List<Drawn>,
+}
+
+// Expects a page whose unit is a millimeter, with paper all over it and copies cut at its edges,
+// and nothing else.
+pub fn parse_print(svg: Str) -> Print {
+  lines = svg.lines()
+  (width, height) = (between(svg, ` width="`, `mm"`), between(svg, ` height="`, `mm"`))
+  page = "<rect width=\"{width}\" height=\"{height}\""
+  expect lines[0].ends_with(" viewBox=\"0 0 {width} {height}\">")
+  expect lines[4] == "<clipPath id=\"edge\">{page}/></clipPath>"
+  expect lines[6].starts_with("{page} fill=") and lines[7] == `<g clip-path="url(#edge)">`
+  expect lines[8..lines.size - 2].all(line => line.starts_with(`<use xlink:href="#motif" `))
+  expect svg.ends_with("\n</g>\n</svg>\n")
+
+  polygon = after(svg, `<polygon id="motif"`)
+  Print {
+    size: vec2(read_number(width), read_number(height)),
+    background: between(lines[6], `fill="`, `"`),
+    motif: read_corners(polygon),
+    stroke_width: read_attribute(polygon, "stroke-width"),
+    copies: read_copies(svg),
+  }
+}
+
+pub fn Print.motif_length(self) -> F64 { longest_distance(@motif) }
+
+fn longest_distance(spots: [Spot]) -> F64 {
+  spots.flat_map(a => spots.map(b => (a - b).length())).max() else panic("no corners")
+}
+
+// Expects the print to be a swatch, scaled about its middle, as far as they both reach.
+pub fn Print.expect_swatch(self, swatch: Picture) {
+  scale = @motif_length() / longest_distance(swatch.motif)
+  expect @background == swatch.background and (@stroke_width / scale - 1.0).abs() < 1e-5
+  expect @motif.size == swatch.motif.size
+  for i, corner in swatch.motif {
+    expect (@motif[i].scale(1.0 / scale) - corner).length() < 1e-3
+  }
+
+  var compared = 0
+  for drawn in swatch.copies {
+    spot = drawn.transform.apply(swatch.middle()).scale(scale)
+    if not (0.0 < spot.x < @size.x and 0.0 < spot.y < @size.y) { continue }
+
+    twin = @copies.first_where(other => {
+      (other.transform.apply(swatch.middle().scale(scale)) - spot).length() < 0.01 * scale
+    }) else panic("a copy is missing")
+
+    expect twin.fill == drawn.fill and twin.stroke == drawn.stroke
+    expect are_alike(Transform { ..twin.transform, shift: drawn.transform.shift }, drawn.transform)
+    compared += 1
+  }
+
+  expect compared > 0
+}
+
 // Returns a spot inside the first copy.
 pub fn Picture.middle(self) -> Spot { (@motif[0] + @motif[1] + @motif[2]).scale(1.0 / 3.0) }
 

@@ -2,14 +2,16 @@
 import colors
 import ./paper { Spot, Transform }
 
-pub fn number(value: F64) -> Text { value.round_to(4).to_fixed(4).without_trailing_zeros() }
-
-pub fn points(spots: [Spot]) -> Text {
-  spots.map(spot => "{number(spot.x)},{number(spot.y)}").join(" ")
+pub fn number(value: F64, places: Size = 4) -> Text {
+  value.round_to(places).to_fixed(places).without_trailing_zeros()
 }
 
-pub fn matrix(transform: Transform) -> Text {
-  "matrix({points([transform.x_axis, transform.y_axis, transform.shift])})"
+pub fn points(spots: [Spot], places: Size = 4) -> Text {
+  spots.map(spot => "{number(spot.x, places)},{number(spot.y, places)}").join(" ")
+}
+
+pub fn matrix(transform: Transform, places: Size = 4) -> Text {
+  "matrix({points([transform.x_axis, transform.y_axis, transform.shift], places)})"
 }
 
 // Older drawing programs can't read the eight-digit form that a color prints as.

@@ -1,0 +1,103 @@
+// Draws a coloring's endless paper at its real size, from the middle of its swatch.
+import markup
+import vectors { vec2 }
+import ./coloring { Coloring }
+import ./fitting
+import ./groups { Pattern }
+import ./hull
+import ./motif { Motif }
+import ./motion { Motion }
+import ./palette { Palette }
+import ./paper { Paper, Spot, Transform }
+import ./svg_text { hex, matrix, number }
+import ./trades { Color }
+
+// With a swatch's four decimal places, a turn would put a large motif out by a hundredth of a
+// millimeter.
+const places = 7
+
+// The fields are in the swatch's pixels. The public functions take and return millimeters.
+pub type Layout {
+  pattern: Pattern,
+  colored: Coloring,
+  inks: Palette,
+  grid: Paper,
+  corners: List<Spot>,
+  length: F64,  // This is between the two farthest corners.
+  repeat: Spot,
+  millimeters_per_pixel: F64,
+}
+
+pub fn Layout.new(
+  drawn: Motif,
+  pattern: Pattern,
+  inks: Palette,
+  colored: Coloring,
+  motif_length: F64,
+) -> Layout {
+  grid = Paper(pattern)
+  corners = fitting.place(drawn, pattern)
+  length = hull.diameter(corners)
+  (right, down) = (pattern.grid.right, pattern.grid.down)
+  width = grid.spot(right).x * F64(colored.strides_to_repeat(right))
+  height = grid.spot(down).y * F64(colored.strides_to_repeat(down))
+  Layout {
+    pattern,
+    colored,
+    inks,
+    grid,
+    corners,
+    length,
+    repeat: vec2(width, height),
+    millimeters_per_pixel: motif_length / length,
+  }
+}
+
+pub fn Layout.motif_length(self) -> F64 { @length * @millimeters_per_pixel }
+
+pub fn Layout.repeat_size(self) -> Spot { @repeat.scale(@millimeters_per_pixel) }
+
+// Every tile has one copy. The moves lead from any color to any other, so their shares are equal.
+pub fn Layout.copies_of_each_color(self) -> Int {
+  tiles = @repeat.x * @repeat.y / paper.tile_side.powi(2)
+  (tiles.round().to_int() else panic("a repeat is finite")) / @inks.count()
+}
+
+// Draws a rectangle of this size, whose top left corner is the swatch's middle.
+pub fn Layout.draw(self, size: Spot, title: Str) -> Text {
+  (width, height) = (number(size.x, places), number(size.y, places))
+  points = svg_text.points(@corners.map(corner => corner.scale(@millimeters_per_pixel)), places)
+  copies = @tiles_on(size).map(tile => @draw_copy(tile))
+  picture: Html = """
+    <svg xmlns="http://www.w3.org/2000/svg" xmlns:xlink="http://www.w3.org/1999/xlink" width="{width}mm" height="{height}mm" viewBox="0 0 {width} {height}">
+    <title>{title}</title>
+    <defs>
+    <polygon id="motif" points="{points}" stroke-width="{number(@millimeters_per_pixel, places)}" stroke-linejoin="round"/>
+    <clipPath id="edge"><rect width="{width}" height="{height}"/></clipPath>
+    </defs>
+    <rect width="{width}" height="{height}" fill="{hex(@inks.background())}"/>
+    <g clip-path="url(#edge)">
+    {copies}</g>
+    </svg>
+
+    """
+  picture.xml()
+}
+
+fn Layout.draw_copy(self, tile: Motion) -> Html {
+  move = @grid.transform(tile)
+  scaled = Transform { ..move, shift: move.shift.scale(@millimeters_per_pixel) }
+  ink = hex(@inks.inks[@color_of(tile)].value)
+  """
+    <use xlink:href="#motif" transform="{matrix(scaled, places)}" fill="{ink}" stroke="{ink}"/>
+
+    """
+}
+
+fn Layout.tiles_on(self, size: Spot) -> List<Motion> {
+  @grid.tiles_between(@pattern, vec2(0.0, 0.0), size.scale(1.0 / @millimeters_per_pixel))
+}
+
+fn Layout.color_of(self, tile: Motion) -> Color {
+  @colored.color_at(tile.apply(coloring.anchor)) else panic("every copy has a color")
+}

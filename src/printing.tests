@@ -1,0 +1,158 @@
+// These tests read the finished prints back, and judge them only by what's drawn.
+import ./groups { Group }
+import ./motif
+import ./picture { Drawn, Print, are_alike }
+import ./schemes { Scheme }
+import ./shapes { Shape }
+import ./swatch
+import ./trades
+
+const fills: List<Text> = ["#d1495b", "#edae49", "#ffffff", "#00065e"]
+const flag = "0,0 6,2 1,4 1,9 0,9"
+
+data Choice { group: Group, count: Int, scheme: Scheme, first: Color }
+
+fn choices(group: Group, count: Int, first: Color) -> List<Choice> {
+  schemes.find(group.pattern(), count).map(scheme => Choice { group, count, scheme, first })
+}
+
+fn Choice.layout(self, drawn: Motif, length: F64) -> Layout {
+  colored = coloring.spread(@group.pattern(), @scheme, @first) else panic("there's no coloring")
+  Layout(drawn, @group.pattern(), palette.parse(fills[..@count]), colored, length)
+}
+
+fn Layout.read_back(self, size: Spot) -> Print { picture.parse_print(@draw(size, "A title")) }
+
+// This is a slow model of the endless paper, which makes the scheme's moves and trades one by one.
+// It returns the copies on a print and for some way around it.
+fn Choice.copies_around(self, print: Print) -> List<Drawn> {
+  pattern = @group.pattern()
+  grid = Paper(pattern)
+  scale = print.stroke_width  // A swatch's stroke is a pixel wide.
+  var colors = Map<Motion, Color>(), pending: List<(Motion, Color)> = [(motion.stay, @first)]
+  while pending.pop() is some((tile, color)) {
+    is_far = grid.spot(tile.shift).length() > print.size.length() / scale + 400.0
+    if is_far or colors.has(tile) { continue }
+
+    colors[tile] = color
+    for index, move in pattern.moves {
+      pending.push((tile.then(move.motion), @scheme[index][color]))
+      pending.push((tile.then(move.motion.inverse()), trades.inverse(@scheme[index])[color]))
+    }
+  }
+
+  colors.map((tile, color) => {
+    move = grid.transform(tile)
+    transform = Transform { ..move, shift: move.shift.scale(scale) }
+    Drawn { transform, fill: fills[color], stroke: fills[color] }
+  })
+}
+
+fn ink_bounds(print: Print, drawn: Drawn) -> (Spot, Spot) {
+  (low, high) = paper.bounds(print.motif.map(corner => drawn.transform.apply(corner)))
+  rim = vec2(print.stroke_width, print.stroke_width).scale(0.5)
+  (low - rim, high + rim)
+}
+
+fn may_show(print: Print, drawn: Drawn) -> Bool {
+  (low, high) = ink_bounds(print, drawn)
+  high.x > 0.0 and high.y > 0.0 and low.x < print.size.x and low.y < print.size.y
+}
+
+fn count_of(copies: [Drawn], wanted: Drawn) -> Int {
+  copies.count(drawn => {
+    (drawn.transform.shift.x - wanted.transform.shift.x).abs() < 1.0  // This only saves time.
+      and drawn.fill == wanted.fill
+      and drawn.stroke == wanted.stroke
+      and are_alike(drawn.transform, wanted.transform)
+  })
+}
+
+fn Choice.expect_endless_paper(self, print: Print) {
+  expected = @copies_around(print)
+  for drawn in print.copies { expect count_of(expected, drawn) == 1 }
+  for drawn in expected {
+    if may_show(print, drawn) { expect count_of(print.copies, drawn) == 1 }
+  }
+}
+
+fn slid(drawn: Drawn, slide: Spot) -> Drawn {
+  Drawn {
+    ..drawn,
+    transform: Transform { ..drawn.transform, shift: drawn.transform.shift + slide },
+  }
+}
+
+// Whether repeats that are laid edge to edge look the same after a slide of less than one repeat.
+// With no slide, that says that each copy that an edge cuts continues at the opposite edge.
+fn is_kept_by(repeat: Print, slide: Spot) -> Bool {
+  for across in -1..=1 {
+    for down in -1..=1 {
+      for drawn in repeat.copies {
+        moved = slid(drawn, slide + repeat.size.times(vec2(F64(across), F64(down))))
+        if may_show(repeat, moved) and count_of(repeat.copies, moved) != 1 { return false }
+      }
+    }
+  }
+
+  true
+}
+
+test "every repeat is the smallest rectangle of its paper that joins up" {
+  set_time_limit(120s)
+
+  count = each(2..=4)
+  drawn = motif.parse(flag)
+  for choice in choices(each(Group.all), count, each(0..count)) {
+    layout = choice.layout(drawn, 42.5)
+    repeat = layout.read_back(layout.repeat_size())
+    choice.expect_endless_paper(repeat)
+    expect is_kept_by(repeat, vec2(0.0, 0.0))
+
+    // A shorter slide would have to take the first copy to one of the others.
+    for shift in repeat.copies.map(other => other.transform.shift) {
+      if 0.01 < shift.x < repeat.size.x - 0.01 { expect not is_kept_by(repeat, vec2(shift.x, 0.0)) }
+      if 0.01 < shift.y < repeat.size.y - 0.01 { expect not is_kept_by(repeat, vec2(0.0, shift.y)) }
+    }
+
+    // A cut copy is counted by the piece that has its first corner.
+    counted = repeat.copies.filter(other => {
+      corner = other.transform.apply(repeat.motif[0])
+      0.0 <= corner.x < repeat.size.x and 0.0 <= corner.y < repeat.size.y
+    })
+
+    for fill in fills[..count] {
+      expect 1 <= counted.count(other => other.fill == fill)
+      expect counted.count(other => other.fill == fill) == layout.copies_of_each_color()
+    }
+  }
+}
+
+fn expect_scaled_swatch(drawn: Motif, choice: Choice, length: F64) {
+  layout = choice.layout(drawn, length)
+  repeat = layout.read_back(layout.repeat_size())
+  shown = swatch.Design(drawn, layout.pattern, layout.inks).draw(layout.colored, "A title")
+  repeat.expect_swatch(picture.parse(shown))
+  expect is_kept_by(repeat, vec2(0.0, 0.0))
+  expect (repeat.motif_length() - length).abs() < 1e-6
+  expect (layout.motif_length() - length).abs() < 1e-9
+}
+
+test "a symmetric motif is printed askew, as it is on its swatch" {
+  drawn = motif.parse(each(Shape.heart, :six_star).points)
+  expect_scaled_swatch(drawn, choices(each(Group.all), 4, 2)[0], 500.0)
+}
+
+type Tenths = Int where 100 <= it <= 5000
+
+test "any polygon's repeat is its swatch, at the size that was asked for" (
+  group: Group,
+  points: List<(i8, i8)>,
+  pick: u8,
+  tenths: Tenths,
+) {
+  polygon = points.map(((x, y)) => vec2(F64(x), F64(y)))
+  drawn = motif.parse(shapes.text(polygon)) catch :too_few_points | :flat { return }
+  all = choices(group, if group == :p3 { 3 } else { 2 }, 0)
+  expect_scaled_swatch(drawn, all[pick % all.size], F64(tenths) / 10.0)
+}
