@@ -1,11 +1,13 @@
 import cli
 import io
 import system
-import ./coloring
-import ./groups { Group }
+import ./coloring { Coloring }
+import ./groups { Group, Pattern }
 import ./motif { Motif }
+import ./order { Order }
 import ./palette { Palette }
-import ./schemes
+import ./printing
+import ./schemes { Scheme }
 import ./swatch
 import ./trades { Color }
 import ./wording
@@ -16,8 +18,10 @@ data Options {
   motif: cli.File,     // a text file with the polygon's corners, as in 0,0 4,0 0,2
   group: Group,        // p1 p2 pm pg cm pmm pmg pgg cmm p4 p4m p4g p3 p3m1 p31m p6 or p6m
   colors: List<Text>,  // two to four CSS colors, such as teal or '#e4572e'
-  out: cli.File,       // the folder for the swatches
+  out: cli.File,       // the folder for the SVG files
   first: Text?,        // the first copy's color, which is one of the COLORs (default: the first)
+  print: Text?,        // save this scheme's repeat for the printer, in place of the swatches
+  size: Text?,         // the printed motif's length, from 10 to 500 millimeters
 }
 
 Options is cli.Cli {
@@ -25,7 +29,9 @@ Options is cli.Cli {
   group as "GROUP",
   colors as "COLOR",
   out as "-o --out FOLDER",
-  first as "--first COLOR"
+  first as "--first COLOR",
+  print as "--print N",
+  size as "--size MM"
 }
 
 // Each case holds the message for the user.
@@ -40,7 +46,11 @@ fn first_color(options: Options, inks: Palette) -> Color {
   if options.first is some(name) { inks.find(name) } else { 0 }
 }
 
-fn save_swatch(path: Path, svg: Str, motif_path: Path) {
+fn make_folder(folder: Path) {
+  io.make_folders(folder) catch e { fail Failure.write_failed(e.unquoted()) }
+}
+
+fn save_svg(path: Path, svg: Str, motif_path: Path) {
   is_motif = io.is_same_file(path, motif_path) catch e { fail Failure.write_failed(e.unquoted()) }
   if is_motif {
     fail Failure.write_failed("{path}: it's the motif, so it wasn't replaced")
@@ -49,41 +59,96 @@ fn save_swatch(path: Path, svg: Str, motif_path: Path) {
   io.save(path, svg) catch e { fail Failure.write_failed(e.unquoted()) }
 }
 
+// Holds a run's schemes and all that they're drawn from. A swatch and its print both get their
+// coloring and their words from here.
+data Collection {
+  group: Group,
+  pattern: Pattern,
+  drawn: Motif,
+  inks: Palette,
+  first: Color,
+  found: List<Scheme>,
+}
+
+fn Collection.summary(self) -> Text { wording.summary(@group, @inks.count(), @found.size) }
+
+fn Collection.colored(self, index: Size) -> Coloring {
+  coloring.spread(@pattern, @found[index], @first)
+    else panic("a scheme that respects the rules has a coloring")
+}
+
+fn Collection.title(self, index: Size) -> Text {
+  "{@group.name} in {@inks.count()} colors, scheme {index + 1} of {@found.size}"
+}
+
+fn Collection.file_name(self, index: Size, suffix: Str = "") -> Text {
+  "{@group.name}-{@inks.count()}-colors-{(index + 1).zero_pad(2)}{suffix}.svg"
+}
+
+fn Collection.move_lines(self, index: Size) -> List<Text> {
+  wording.scheme_lines(@pattern, @found[index], @inks)
+}
+
+// Returns the list's entry for each file.
+fn Collection.save_swatches(self, folder: Path, motif_path: Path) -> List<Text> {
+  make_folder(folder)
+  design = swatch.Design(@drawn, @pattern, @inks)
+  var entries = List<Text>()
+  for index in 0..@found.size {
+    name = @file_name(index)
+    save_svg("{folder}/{name}", design.draw(@colored(index), @title(index)), motif_path)
+    entries.push(wording.entry(name, @move_lines(index)))
+  }
+
+  entries
+}
+
+// Returns the list's entry for each file.
+fn Collection.save_prints(self, wanted: Order, folder: Path, motif_path: Path) -> List<Text> {
+  if wanted.scheme_number > @found.size {
+    fail Failure.bad_input("--print is too large, since {@summary()}")
+  }
+
+  index = wanted.scheme_number - 1
+  layout = printing.Layout(@drawn, @pattern, @inks, @colored(index), wanted.motif_length)
+
+  make_folder(folder)
+  name = @file_name(index, "-repeat")
+  save_svg("{folder}/{name}", layout.draw(layout.repeat_size(), @title(index)), motif_path)
+  [wording.entry(name, @move_lines(index) + wording.repeat_lines(layout))]
+}
+
 fn run(options: Options) {
   // The designer's drawing is never overwritten.
   claim before io.save(saved, _) {
     last io.is_same_file(saved, options.motif.path()) returned false
   }
 
+  // A request that's refused leaves nothing behind.
+  claim if fails Failure.bad_input(_) { io.make_folders never called and io.save never called }
+
   claim never uses files except [files.read, io.make_folders, io.save]
 
   inks = palette.parse(options.colors) catch e { fail Failure.bad_input(e.message()) }
   first = first_color(options, inks) catch e { fail Failure.bad_input(e.message()) }
+  ordered = order.parse(options.print, options.size) catch e { fail Failure.bad_input(e.message()) }
   motif_path = options.motif.path()
   drawn = read_motif(motif_path)
   pattern = options.group.pattern()
   found = schemes.find(pattern, inks.count())
-  if found.is_empty() {
-    Console.print(wording.summary(options.group, inks.count(), 0))
+  collection = Collection { group: options.group, pattern, drawn, inks, first, found }
+  if collection.found.is_empty() {
+    Console.print(collection.summary())
     return
   }
 
-  folder = options.out.path()
-  io.make_folders(folder) catch e { fail Failure.write_failed(e.unquoted()) }
-  design = swatch.Design(drawn, pattern, inks)
-
   // Nothing is printed until all is saved, so that `| head` can't cut the work short.
-  var report: List<Text> = [wording.summary(options.group, inks.count(), found.size)]
-  if drawn.is_symmetric { report.push(wording.askew_notice) }
-  for index, scheme in found {
-    colored = coloring.spread(pattern, scheme, first)
-      else panic("a scheme that respects the rules has a coloring")
-    title = "{options.group.name} in {inks.count()} colors, scheme {index + 1} of {found.size}"
-    name = "{options.group.name}-{inks.count()}-colors-{(index + 1).zero_pad(2)}.svg"
-    save_swatch("{folder}/{name}", design.draw(colored, title), motif_path)
-
-    report.push("\n{name}")
-    for line in wording.scheme_lines(pattern, scheme, inks) { report.push("  {line}") }
+  var report: List<Text> = [collection.summary()]
+  if collection.drawn.is_symmetric { report.push(wording.askew_notice) }
+  folder = options.out.path()
+  report += match ordered {
+    some(wanted) => collection.save_prints(wanted, folder, motif_path)
+    none => collection.save_swatches(folder, motif_path)
   }
 
   Console.print(report.join("\n"))

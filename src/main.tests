@@ -413,3 +413,103 @@ test "fails if it can't save the swatches" with scenarios {
     expect saved("flag") == "0,0 4,1 1,3\n"
   })
 }
+
+const fin = "0,0 10,0 3,4\n"
+const pennant = "0,0 6,2 1,4 1,9 0,9\n"
+
+test "--print saves one scheme's repeat in place of the swatches" with scenarios {
+  expected = """
+    p1 has 3 schemes with 2 colors.
+
+    p1-2-colors-02-repeat.svg
+      slide right: red <-> teal
+      slide down and right: no change
+      motif: 38.0 mm long
+      repeat: 80.0 x 160.0 mm, with 4 copies of each color
+
+    """
+  with_tool(() => {
+    write_file("fin.txt", fin)
+    expect run_command("fin.txt p1 red teal --print 2 --size 38 -o out")
+      == CommandResult { stdout: expected }
+    expect saved("out/p1-2-colors-02-repeat.svg").contains(` width="80mm" height="160mm" `)
+    for other in ["01", "02", "03", "01-repeat", "03-repeat", "02-sheet"] {
+      expect read_file("out/p1-2-colors-{other}.svg") is none
+    }
+  })
+}
+
+test "a repeat may have just one copy of each color" with scenarios {
+  with_tool(() => {
+    result = run_command("flag pm red teal --print 6 --size 38 -o out")
+    expect result.stdout.ends_with(" mm, with 1 copy of each color\n")
+  })
+}
+
+test "a repeat is the swatch of the same number, at the size that's listed" with scenarios {
+  run_as_written()
+  set_time_limit(120s)
+
+  group = each(Group.all)
+  count = each(2..=4)
+  command = "flag {group.name} {names[..count].join(" ")} --first gold -o out"
+  with_tool(() => {
+    sections = run_command(command).stdout.trim().split_text("\n\n").map(part => "{part}")
+    for index, section in sections[1..] {
+      (name, some(moves)) = section.cut_text(".svg") else panic("an entry names a file")
+      result = run_command("{command} --print {index + 1} --size 61.3")
+      repeat = picture.parse_print(saved("out/{name}-repeat.svg"))
+      repeat.expect_swatch(picture.parse(saved("out/{name}.svg")))
+      expect (repeat.motif_length() - 61.3).abs() < 1e-6
+
+      size = "{repeat.size.x.to_fixed(1)} x {repeat.size.y.to_fixed(1)} mm"
+      entry = "{name}-repeat.svg{moves}\n  motif: 61.3 mm long\n  repeat: {size}, with "
+      expect result.stdout.starts_with("{sections[0]}\n\n{entry}")
+    }
+  })
+}
+
+fn expect_refused(motif_text: Str, arguments: Str, message: Str) {
+  with_tool(() => {
+    write_file("motif.txt", motif_text)
+    expect run_command("motif.txt {arguments} -o out") == refusal(message)
+
+    // Not even the folder was made.
+    expect run_command("out p1 red gold -o other") == refusal("out: no such file or folder")
+  })
+}
+
+test "refuses a wrong scheme number or size" with scenarios {
+  too_large = "--print is too large, since p6 has 2 schemes with 3 colors."
+  bad_size = "--size has to be a length from 10 to 500, in millimeters and with no unit"
+  (options, message) = each(
+    ("--print 3 --size 40", too_large),
+    ("--print 99999999999999999999 --size 40", too_large),
+    ("--print 0 --size 40", "--print has to be a scheme's number, such as 1"),
+    ("--print 1 --size -40", bad_size),
+    ("--print 1", "--print needs --size"),
+    ("--size 40", "--size needs --print"),
+  )
+  expect_refused(pennant, "p6 red gold teal {options}", message)
+}
+
+test "with no scheme, a request to print only has to be well-formed" with scenarios {
+  with_tool(() => {
+    expect run_command("flag p4 red gold teal --print 9 --size 40 -o out")
+      == CommandResult { stdout: "No scheme exists for p4 with 3 colors.\n" }
+    expect run_command("flag p4 red gold teal --print 1 -o out") == refusal("--print needs --size")
+  })
+}
+
+test "a repeat never replaces the motif" with scenarios {
+  path = "out/p1-2-colors-02-repeat.svg"
+  with_tool(() => {
+    write_file(path, fin)
+    expect run_command("{path} p1 red gold --print 2 --size 38 -o out") == CommandResult {
+      exit_code: 3,
+      stderr: "trade-places: {path}: it's the motif, so it wasn't replaced\n",
+    }
+
+    expect saved(path) == fin
+  })
+}

@@ -101,3 +101,8 @@ fn Layout.tiles_on(self, size: Spot) -> List<Motion> {
 fn Layout.color_of(self, tile: Motion) -> Color {
   @colored.color_at(tile.apply(coloring.anchor)) else panic("every copy has a color")
 }
+
+// A number that should be exactly on a half may be computed a hair short of it, and still goes up.
+pub fn round_half_up(value: F64) -> Int {
+  (value * (1.0 + 1e-12)).round().to_int() else panic("a print's lengths are finite")
+}

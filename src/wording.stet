@@ -1,6 +1,8 @@
 // Describes schemes in words.
 import ./groups { Group, Pattern }
 import ./palette { Palette }
+import ./paper { Spot }
+import ./printing { Layout }
 import ./trades { ColorCount, Trade }
 
 pub fn summary(group: Group, count: ColorCount, scheme_count: Size) -> Text {
@@ -12,6 +14,9 @@ pub fn summary(group: Group, count: ColorCount, scheme_count: Size) -> Text {
 }
 
 pub const askew_notice = "The motif is symmetric, so it's set askew in its tile."
+
+// Returns a file's part of the list, which begins with a blank line.
+pub fn entry(file_name: Str, lines: [Text]) -> Text { "\n{file_name}\n  {lines.join("\n  ")}" }
 
 // Returns a line for each basic move.
 pub fn scheme_lines(pattern: Pattern, scheme: [Trade], inks: Palette) -> List<Text> {
@@ -25,6 +30,28 @@ fn trade_text(trade: Trade, inks: Palette) -> Text {
   })
 
   if parts.is_empty() { "no change" } else { parts.join(", ") }
+}
+
+pub fn repeat_lines(layout: Layout) -> List<Text> {
+  copies = layout.copies_of_each_color().with_noun("copy", "copies")
+  [
+    "motif: {length_text(layout.motif_length())} mm long",
+    "repeat: {size_text(layout.repeat_size())}, with {copies} of each color",
+  ]
+}
+
+fn size_text(size: Spot) -> Text { "{length_text(size.x)} x {length_text(size.y)} mm" }
+
+fn length_text(length: F64) -> Text {
+  tenths = printing.round_half_up(10.0 * length)
+  "{tenths / 10}.{tenths % 10}"
+}
+
+test length_text {
+  38.0    => "38.0"
+  42.1499 => "42.1"
+  42.15   => "42.2"
+  99.95   => "100.0"
 }
 
 test "a trade is described by its cycles" {

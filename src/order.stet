@@ -1,0 +1,64 @@
+// Reads what the designer wants to send to the printer. Lengths are in millimeters.
+
+pub type SchemeNumber = Int where it >= 1
+
+pub data Order { scheme_number: SchemeNumber, motif_length: F64 }
+
+pub table Length | least: F64 | most: F64 | what: Str {
+  size           | 10.0       | 500.0     | "a length"
+}
+
+pub type Problem = bad_number | bad_length(Length) | needs_size | needs_print(Length)
+
+pub fn Problem.message(self) -> Text {
+  match self {
+    :bad_number => "--print has to be a scheme's number, such as 1"
+    :bad_length(option) => "--{option.name} has to be {option.what} from {option.least} to {option.most}, in millimeters and with no unit"
+    :needs_size => "--print needs --size"
+    :needs_print(option) => "--{option.name} needs --print"
+  }
+}
+
+// Takes the options as they were typed. Returns none if there are none.
+pub fn parse(print: Text?, size: Text?) -> Order? {
+  number = print else {
+    if size is not none { fail Problem.needs_print(:size) }
+    return none
+  }
+
+  Order {
+    scheme_number: parse_number(number),
+    motif_length: Length.size.parse(size else fail Problem.needs_size),
+  }
+}
+
+fn parse_number(text: Str) -> SchemeNumber {
+  if text.is_empty() or not text.bytes.all(byte => byte.is_digit()) { fail Problem.bad_number }
+
+  // A number that overflows is well-formed, and gets the same answer as any that's too large.
+  SchemeNumber.of(text.to_int() else Int.max_value()) else fail Problem.bad_number
+}
+
+fn Length.parse(self, text: Str) -> F64 {
+  is_plain = text.bytes.all(byte => byte.is_digit() or byte == '.')
+  if is_plain and text.to_float() is some(length) and @least <= length <= @most { return length }
+  fail Problem.bad_length(self)
+}
+
+expect parse_number("2") == 2 and parse_number("02") == 2
+expect Length.size.parse("42.5") == 42.5
+
+test "a scheme's number is digits, and isn't 0" {
+  expect parse_number(each("", "0", "00", "-1", "+1", "1.0", " 1", "one")) fails :bad_number
+}
+
+test "a length is a plain decimal number" {
+  text = each("", ".", "40mm", "4 0", "40,5", "40.5.1", "+40", "-40", "1e2", "nan", "inf")
+  expect Length.size.parse(text) fails :bad_length(:size)
+}
+
+test "a length's range includes both its ends" {
+  (option, least, most) = (Length.size, 10, 500)
+  expect option.parse("{least}") == F64(least) and option.parse("{most}.0") == F64(most)
+  expect option.parse(each("{least - 1}.999", "{most}.001")) fails :bad_length(_)
+}
