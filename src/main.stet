@@ -22,6 +22,7 @@ data Options {
   first: Text?,        // the first copy's color, which is one of the COLORs (default: the first)
   print: Text?,        // save this scheme's repeat for the printer, in place of the swatches
   size: Text?,         // the printed motif's length, from 10 to 500 millimeters
+  roller: Text?,       // rescale so that whole repeats fit this circumference, from 100 to 2000
 }
 
 Options is cli.Cli {
@@ -31,7 +32,8 @@ Options is cli.Cli {
   out as "-o --out FOLDER",
   first as "--first COLOR",
   print as "--print N",
-  size as "--size MM"
+  size as "--size MM",
+  roller as "--roller MM"
 }
 
 // Each case holds the message for the user.
@@ -110,12 +112,13 @@ fn Collection.save_prints(self, wanted: Order, folder: Path, motif_path: Path) -
   }
 
   index = wanted.scheme_number - 1
-  layout = printing.Layout(@drawn, @pattern, @inks, @colored(index), wanted.motif_length)
+  var layout = printing.Layout(@drawn, @pattern, @inks, @colored(index), wanted.motif_length)
+  if wanted.roller is some(circumference) { layout.fit_roller(circumference) }
 
   make_folder(folder)
   name = @file_name(index, "-repeat")
   save_svg("{folder}/{name}", layout.draw(layout.repeat_size(), @title(index)), motif_path)
-  [wording.entry(name, @move_lines(index) + wording.repeat_lines(layout))]
+  [wording.entry(name, @move_lines(index) + wording.repeat_lines(layout, wanted.roller))]
 }
 
 fn run(options: Options) {
@@ -131,7 +134,10 @@ fn run(options: Options) {
 
   inks = palette.parse(options.colors) catch e { fail Failure.bad_input(e.message()) }
   first = first_color(options, inks) catch e { fail Failure.bad_input(e.message()) }
-  ordered = order.parse(options.print, options.size) catch e { fail Failure.bad_input(e.message()) }
+  ordered = order.parse(options.print, options.size, options.roller) catch e {
+    fail Failure.bad_input(e.message())
+  }
+
   motif_path = options.motif.path()
   drawn = read_motif(motif_path)
   pattern = options.group.pattern()

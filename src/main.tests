@@ -469,6 +469,36 @@ test "a repeat is the swatch of the same number, at the size that's listed" with
   })
 }
 
+test "a roller of two and a half repeats takes three" with scenarios {
+  expected = """
+    pg has 2 schemes with 3 colors.
+
+    pg-3-colors-01-repeat.svg
+      slide right: no change
+      glide down: red -> gold -> teal -> red
+      motif: 31.7 mm long
+      repeat: 33.3 x 200.0 mm, with 2 copies of each color
+      roller: 3 repeats around 600.0 mm
+
+    """
+  expect_list(fin, "pg red gold teal --print 1 --size 38 --roller 600", expected)
+}
+
+test "a roller of less than half a repeat takes one" with scenarios {
+  expected = """
+    p4g has 7 schemes with 4 colors.
+
+    p4g-4-colors-02-repeat.svg
+      quarter turn: red <-> gold, teal <-> navy
+      diagonal mirror: gold <-> teal
+      motif: 98.4 mm long
+      repeat: 450.0 x 450.0 mm, with 8 copies of each color
+      roller: 1 repeat around 450.0 mm
+
+    """
+  expect_list(pennant, "p4g red gold teal navy --print 2 --size 200 --roller 450", expected)
+}
+
 fn expect_refused(motif_text: Str, arguments: Str, message: Str) {
   with_tool(() => {
     write_file("motif.txt", motif_text)
@@ -479,9 +509,10 @@ fn expect_refused(motif_text: Str, arguments: Str, message: Str) {
   })
 }
 
-test "refuses a wrong scheme number or size" with scenarios {
+test "refuses a wrong scheme number or length" with scenarios {
   too_large = "--print is too large, since p6 has 2 schemes with 3 colors."
   bad_size = "--size has to be a length from 10 to 500, in millimeters and with no unit"
+  bad_roller = "--roller has to be a length from 100 to 2000, in millimeters and with no unit"
   (options, message) = each(
     ("--print 3 --size 40", too_large),
     ("--print 99999999999999999999 --size 40", too_large),
@@ -489,6 +520,8 @@ test "refuses a wrong scheme number or size" with scenarios {
     ("--print 1 --size -40", bad_size),
     ("--print 1", "--print needs --size"),
     ("--size 40", "--size needs --print"),
+    ("--roller 640", "--roller needs --print"),
+    ("--print 1 --size 40 --roller 99", bad_roller),
   )
   expect_refused(pennant, "p6 red gold teal {options}", message)
 }

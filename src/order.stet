@@ -2,10 +2,11 @@
 
 pub type SchemeNumber = Int where it >= 1
 
-pub data Order { scheme_number: SchemeNumber, motif_length: F64 }
+pub data Order { scheme_number: SchemeNumber, motif_length: F64, roller: F64? }
 
 pub table Length | least: F64 | most: F64 | what: Str {
   size           | 10.0       | 500.0     | "a length"
+  roller         | 100.0      | 2000.0    | "a length"
 }
 
 pub type Problem = bad_number | bad_length(Length) | needs_size | needs_print(Length)
@@ -20,15 +21,17 @@ pub fn Problem.message(self) -> Text {
 }
 
 // Takes the options as they were typed. Returns none if there are none.
-pub fn parse(print: Text?, size: Text?) -> Order? {
+pub fn parse(print: Text?, size: Text?, roller: Text?) -> Order? {
   number = print else {
     if size is not none { fail Problem.needs_print(:size) }
+    if roller is not none { fail Problem.needs_print(:roller) }
     return none
   }
 
   Order {
     scheme_number: parse_number(number),
     motif_length: Length.size.parse(size else fail Problem.needs_size),
+    roller: roller.map(text => Length.roller.parse(text)),
   }
 }
 
@@ -58,7 +61,7 @@ test "a length is a plain decimal number" {
 }
 
 test "a length's range includes both its ends" {
-  (option, least, most) = (Length.size, 10, 500)
+  (option, least, most) = each((Length.size, 10, 500), (Length.roller, 100, 2000))
   expect option.parse("{least}") == F64(least) and option.parse("{most}.0") == F64(most)
   expect option.parse(each("{least - 1}.999", "{most}.001")) fails :bad_length(_)
 }

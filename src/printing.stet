@@ -63,6 +63,14 @@ pub fn Layout.copies_of_each_color(self) -> Int {
   (tiles.round().to_int() else panic("a repeat is finite")) / @inks.count()
 }
 
+pub fn Layout.repeats_around(self, circumference: F64) -> Int {
+  max(round_half_up(circumference / @repeat_size().y), 1)
+}
+
+pub fn Layout.fit_roller(edit self, circumference: F64) {
+  @millimeters_per_pixel = circumference / F64(@repeats_around(circumference)) / @repeat.y
+}
+
 // Draws a rectangle of this size, whose top left corner is the swatch's middle.
 pub fn Layout.draw(self, size: Spot, title: Str) -> Text {
   (width, height) = (number(size.x, places), number(size.y, places))

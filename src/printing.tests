@@ -156,3 +156,43 @@ test "any polygon's repeat is its swatch, at the size that was asked for" (
   all = choices(group, if group == :p3 { 3 } else { 2 }, 0)
   expect_scaled_swatch(drawn, all[pick % all.size], F64(tenths) / 10.0)
 }
+
+// The motif is 76 pixels long, and its repeat is 80 x 480. Each row of tiles has the next color.
+fn fin_layout(length: F64) -> Layout {
+  choices(:pg, 3, 0)[0].layout(motif.parse("0,0 10,0 3,4"), length)
+}
+
+test "a roller's half repeat rounds upward, even if its decimals aren't exact in binary" {
+  step = each(54..120)
+  layout = fin_layout(F64(19 * step) / 100.0)
+  for whole in 1..14 {
+    circumference = F64(6 * step * (2 * whole + 1)) / 10.0
+    expect layout.repeats_around(circumference) == whole + 1
+    expect layout.repeats_around(circumference - 1e-6) == whole
+  }
+}
+
+type RollerTenths = Int where 1000 <= it <= 20000
+
+test "the nearest whole number of repeats fits a roller, unstretched" (
+  group: Group,
+  tenths: Tenths,
+  roller_tenths: RollerTenths,
+) {
+  circumference = F64(roller_tenths) / 10.0
+  choice = choices(group, if group == :p3 { 3 } else { 2 }, 0)[0]
+  var layout = choice.layout(motif.parse(flag), F64(tenths) / 10.0)
+  before = layout.read_back(layout.repeat_size())
+  layout.fit_roller(circumference)
+  after = layout.read_back(layout.repeat_size())
+
+  (repeats, ratio) = (F64(layout.repeats_around(circumference)), circumference / before.size.y)
+  expect (repeats * after.size.y - circumference).abs() < 1e-4
+  expect if ratio < 1.0 { repeats == 1.0 } else { (repeats - ratio).abs() < 0.50001 }
+
+  scale = after.size.y / before.size.y
+  expect (after.size.x - scale * before.size.x).abs() < 1e-5
+  expect (after.motif_length() - scale * before.motif_length()).abs() < 1e-5
+  expect (after.motif_length() - layout.motif_length()).abs() < 1e-6
+  choice.expect_endless_paper(after)
+}

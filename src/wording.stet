@@ -32,12 +32,19 @@ fn trade_text(trade: Trade, inks: Palette) -> Text {
   if parts.is_empty() { "no change" } else { parts.join(", ") }
 }
 
-pub fn repeat_lines(layout: Layout) -> List<Text> {
+pub fn repeat_lines(layout: Layout, roller: F64?) -> List<Text> {
   copies = layout.copies_of_each_color().with_noun("copy", "copies")
-  [
+  var lines: List<Text> = [
     "motif: {length_text(layout.motif_length())} mm long",
     "repeat: {size_text(layout.repeat_size())}, with {copies} of each color",
   ]
+
+  if roller is some(circumference) {
+    repeats = layout.repeats_around(circumference).with_noun("repeat", "repeats")
+    lines.push("roller: {repeats} around {length_text(circumference)} mm")
+  }
+
+  lines
 }
 
 fn size_text(size: Spot) -> Text { "{length_text(size.x)} x {length_text(size.y)} mm" }
