@@ -23,6 +23,7 @@ data Options {
   print: Text?,        // save this scheme's repeat for the printer, in place of the swatches
   size: Text?,         // the printed motif's length, from 10 to 500 millimeters
   roller: Text?,       // rescale so that whole repeats fit this circumference, from 100 to 2000
+  sheet: Text?,        // also save a whole sheet, with each side from 50 to 2000
 }
 
 Options is cli.Cli {
@@ -33,7 +34,8 @@ Options is cli.Cli {
   first as "--first COLOR",
   print as "--print N",
   size as "--size MM",
-  roller as "--roller MM"
+  roller as "--roller MM",
+  sheet as "--sheet WIDTHxHEIGHT"
 }
 
 // Each case holds the message for the user.
@@ -114,11 +116,22 @@ fn Collection.save_prints(self, wanted: Order, folder: Path, motif_path: Path) -
   index = wanted.scheme_number - 1
   var layout = printing.Layout(@drawn, @pattern, @inks, @colored(index), wanted.motif_length)
   if wanted.roller is some(circumference) { layout.fit_roller(circumference) }
+  if wanted.sheet is some(size) and not layout.holds_every_color(size) {
+    fail Failure.bad_input("the sheet is too small to hold a whole copy of every color")
+  }
 
   make_folder(folder)
   name = @file_name(index, "-repeat")
   save_svg("{folder}/{name}", layout.draw(layout.repeat_size(), @title(index)), motif_path)
-  [wording.entry(name, @move_lines(index) + wording.repeat_lines(layout, wanted.roller))]
+  lines = @move_lines(index) + wording.repeat_lines(layout, wanted.roller)
+  var entries: List<Text> = [wording.entry(name, lines)]
+  if wanted.sheet is some(size) {
+    sheet_name = @file_name(index, "-sheet")
+    save_svg("{folder}/{sheet_name}", layout.draw(size, @title(index)), motif_path)
+    entries.push(wording.entry(sheet_name, [wording.sheet_line(size)]))
+  }
+
+  entries
 }
 
 fn run(options: Options) {
@@ -134,7 +147,7 @@ fn run(options: Options) {
 
   inks = palette.parse(options.colors) catch e { fail Failure.bad_input(e.message()) }
   first = first_color(options, inks) catch e { fail Failure.bad_input(e.message()) }
-  ordered = order.parse(options.print, options.size, options.roller) catch e {
+  ordered = order.parse(options.print, options.size, options.roller, options.sheet) catch e {
     fail Failure.bad_input(e.message())
   }
 

@@ -499,6 +499,63 @@ test "a roller of less than half a repeat takes one" with scenarios {
   expect_list(pennant, "p4g red gold teal navy --print 2 --size 200 --roller 450", expected)
 }
 
+test "--sheet also saves a sheet of the same swatch" with scenarios {
+  expected = """
+    p6 has 2 schemes with 3 colors.
+
+    p6-3-colors-01-repeat.svg
+      sixth turn: gold <-> teal
+      lower third turn: red -> gold -> teal -> red
+      motif: 42.5 mm long
+      repeat: 279.4 x 161.3 mm, with 12 copies of each color
+
+    p6-3-colors-01-sheet.svg
+      sheet: 700.0 x 500.0 mm
+
+    """
+  command = "pennant p6 red gold teal --first teal -o out"
+  with_tool(() => {
+    write_file("pennant", pennant)
+    expect run_command("{command} --print 1 --size 42.5 --sheet 700x500")
+      == CommandResult { stdout: expected }
+    expect run_command(command).exit_code == 0
+
+    sheet = picture.parse_print(saved("out/p6-3-colors-01-sheet.svg"))
+    sheet.expect_swatch(picture.parse(saved("out/p6-3-colors-01.svg")))
+    expect sheet.size == vec2(700.0, 500.0) and (sheet.motif_length() - 42.5).abs() < 1e-6
+  })
+}
+
+test "a roller rescales both the repeat and the sheet" with scenarios {
+  expected = """
+    pm has 7 schemes with 2 colors.
+    The motif is symmetric, so it's set askew in its tile.
+
+    pm-2-colors-04-repeat.svg
+      left mirror: red <-> teal
+      right mirror: no change
+      slide down: no change
+      motif: 29.4 mm long
+      repeat: 160.0 x 40.0 mm, with 2 copies of each color
+      roller: 16 repeats around 640.0 mm
+
+    pm-2-colors-04-sheet.svg
+      sheet: 500.0 x 700.0 mm
+
+    """
+  with_tool(() => {
+    write_file("heart", Shape.heart.points)
+    expect run_command("heart pm red teal --print 4 --size 30 --roller 640 --sheet 500x700 -o out")
+      == CommandResult { stdout: expected }
+
+    repeat = picture.parse_print(saved("out/pm-2-colors-04-repeat.svg"))
+    sheet = picture.parse_print(saved("out/pm-2-colors-04-sheet.svg"))
+    expect repeat.size == vec2(160.0, 40.0) and sheet.size == vec2(500.0, 700.0)
+    expect repeat.motif_length().to_fixed(1) == "29.4" and sheet.motif == repeat.motif
+    expect repeat.copies.all(drawn => sheet.copies.has(drawn))
+  })
+}
+
 fn expect_refused(motif_text: Str, arguments: Str, message: Str) {
   with_tool(() => {
     write_file("motif.txt", motif_text)
@@ -513,6 +570,8 @@ test "refuses a wrong scheme number or length" with scenarios {
   too_large = "--print is too large, since p6 has 2 schemes with 3 colors."
   bad_size = "--size has to be a length from 10 to 500, in millimeters and with no unit"
   bad_roller = "--roller has to be a length from 100 to 2000, in millimeters and with no unit"
+  bad_sheet =
+    "--sheet has to be WIDTHxHEIGHT, each from 50 to 2000, in millimeters and with no unit"
   (options, message) = each(
     ("--print 3 --size 40", too_large),
     ("--print 99999999999999999999 --size 40", too_large),
@@ -522,26 +581,46 @@ test "refuses a wrong scheme number or length" with scenarios {
     ("--size 40", "--size needs --print"),
     ("--roller 640", "--roller needs --print"),
     ("--print 1 --size 40 --roller 99", bad_roller),
+    ("--sheet 700x500", "--sheet needs --print"),
+    ("--print 1 --size 40 --sheet 700", bad_sheet),
   )
   expect_refused(pennant, "p6 red gold teal {options}", message)
 }
 
+const small_sheet = "the sheet is too small to hold a whole copy of every color"
+
+test "refuses a sheet that cuts every copy of a color" with scenarios {
+  expect_refused(fin, "pg red gold teal --print 1 --size 38 --sheet 700x100", small_sheet)
+}
+
+test "a sheet is judged at the roller's scale" with scenarios {
+  command = "fin pg red gold teal --print 1 --size 38 -o out"
+  with_tool(() => {
+    write_file("fin", fin)
+    expect run_command("{command} --sheet 700x100 --roller 600").exit_code == 0
+    expect run_command("{command} --sheet 700x110").exit_code == 0
+    expect run_command("{command} --sheet 700x110 --roller 590") == refusal(small_sheet)
+  })
+}
+
 test "with no scheme, a request to print only has to be well-formed" with scenarios {
   with_tool(() => {
-    expect run_command("flag p4 red gold teal --print 9 --size 40 -o out")
-      == CommandResult { stdout: "No scheme exists for p4 with 3 colors.\n" }
+    expect run_command(
+      "flag p4 red gold teal --print {each(1, 9)} --size 40 --sheet 700x500 -o out"
+    ) == CommandResult { stdout: "No scheme exists for p4 with 3 colors.\n" }
     expect run_command("flag p4 red gold teal --print 1 -o out") == refusal("--print needs --size")
   })
 }
 
-test "a repeat never replaces the motif" with scenarios {
-  path = "out/p1-2-colors-02-repeat.svg"
+test "a repeat or a sheet never replaces the motif" with scenarios {
+  path = "out/p1-2-colors-02-{each("repeat", "sheet")}.svg"
   with_tool(() => {
     write_file(path, fin)
-    expect run_command("{path} p1 red gold --print 2 --size 38 -o out") == CommandResult {
-      exit_code: 3,
-      stderr: "trade-places: {path}: it's the motif, so it wasn't replaced\n",
-    }
+    expect run_command("{path} p1 red gold --print 2 --size 38 --sheet 700x500 -o out")
+      == CommandResult {
+        exit_code: 3,
+        stderr: "trade-places: {path}: it's the motif, so it wasn't replaced\n",
+      }
 
     expect saved(path) == fin
   })

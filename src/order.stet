@@ -1,12 +1,15 @@
 // Reads what the designer wants to send to the printer. Lengths are in millimeters.
+import vectors { vec2 }
+import ./paper { Spot }
 
 pub type SchemeNumber = Int where it >= 1
 
-pub data Order { scheme_number: SchemeNumber, motif_length: F64, roller: F64? }
+pub data Order { scheme_number: SchemeNumber, motif_length: F64, roller: F64?, sheet: Spot? }
 
 pub table Length | least: F64 | most: F64 | what: Str {
   size           | 10.0       | 500.0     | "a length"
   roller         | 100.0      | 2000.0    | "a length"
+  sheet          | 50.0       | 2000.0    | "WIDTHxHEIGHT, each"
 }
 
 pub type Problem = bad_number | bad_length(Length) | needs_size | needs_print(Length)
@@ -21,10 +24,11 @@ pub fn Problem.message(self) -> Text {
 }
 
 // Takes the options as they were typed. Returns none if there are none.
-pub fn parse(print: Text?, size: Text?, roller: Text?) -> Order? {
+pub fn parse(print: Text?, size: Text?, roller: Text?, sheet: Text?) -> Order? {
   number = print else {
     if size is not none { fail Problem.needs_print(:size) }
     if roller is not none { fail Problem.needs_print(:roller) }
+    if sheet is not none { fail Problem.needs_print(:sheet) }
     return none
   }
 
@@ -32,6 +36,7 @@ pub fn parse(print: Text?, size: Text?, roller: Text?) -> Order? {
     scheme_number: parse_number(number),
     motif_length: Length.size.parse(size else fail Problem.needs_size),
     roller: roller.map(text => Length.roller.parse(text)),
+    sheet: sheet.map(text => parse_sheet(text)),
   }
 }
 
@@ -42,6 +47,11 @@ fn parse_number(text: Str) -> SchemeNumber {
   SchemeNumber.of(text.to_int() else Int.max_value()) else fail Problem.bad_number
 }
 
+fn parse_sheet(text: Str) -> Spot {
+  (width, some(height)) = text.cut('x') else fail Problem.bad_length(:sheet)
+  vec2(Length.sheet.parse(width), Length.sheet.parse(height))
+}
+
 fn Length.parse(self, text: Str) -> F64 {
   is_plain = text.bytes.all(byte => byte.is_digit() or byte == '.')
   if is_plain and text.to_float() is some(length) and @least <= length <= @most { return length }
@@ -50,6 +60,7 @@ fn Length.parse(self, text: Str) -> F64 {
 
 expect parse_number("2") == 2 and parse_number("02") == 2
 expect Length.size.parse("42.5") == 42.5
+expect parse_sheet("700x500.5") == vec2(700.0, 500.5)
 
 test "a scheme's number is digits, and isn't 0" {
   expect parse_number(each("", "0", "00", "-1", "+1", "1.0", " 1", "one")) fails :bad_number
@@ -61,7 +72,13 @@ test "a length is a plain decimal number" {
 }
 
 test "a length's range includes both its ends" {
-  (option, least, most) = each((Length.size, 10, 500), (Length.roller, 100, 2000))
+  (option, least, most) =
+    each((Length.size, 10, 500), (Length.roller, 100, 2000), (Length.sheet, 50, 2000))
   expect option.parse("{least}") == F64(least) and option.parse("{most}.0") == F64(most)
   expect option.parse(each("{least - 1}.999", "{most}.001")) fails :bad_length(_)
+}
+
+test "a sheet has two lengths" {
+  text = each("700", "700x", "x500", "700x500x300", "700 x 500", "700X500", "49x500", "700x2001")
+  expect parse_sheet(text) fails :bad_length(:sheet)
 }

@@ -16,6 +16,9 @@ import ./trades { Color }
 // millimeter.
 const places = 7
 
+// A computed length that's within this share of a limit is taken to be exactly on it.
+const float_error = 1e-12
+
 // The fields are in the swatch's pixels. The public functions take and return millimeters.
 pub type Layout {
   pattern: Pattern,
@@ -71,6 +74,32 @@ pub fn Layout.fit_roller(edit self, circumference: F64) {
   @millimeters_per_pixel = circumference / F64(@repeats_around(circumference)) / @repeat.y
 }
 
+// Whether a sheet of this size has a copy of each color that its edges don't cut.
+pub fn Layout.holds_every_color(self, size: Spot) -> Bool {
+  limit = size.scale((1.0 + float_error) / @millimeters_per_pixel)
+
+  // Copies face at most twelve ways, and a motif with many corners is measured once for each.
+  var boxes = Map<Motion, (Spot, Spot)>(), whole = Set<Color>()
+  for tile in @tiles_on(size) {
+    facing = Motion { ..tile, shift: motion.point(0, 0) }
+    (low, high) = boxes.get_or_insert_by(facing, () => @ink_bounds(facing))
+    shift = @grid.spot(tile.shift)
+    (from, to) = (low + shift, high + shift)
+    if from.x >= 0.0 and from.y >= 0.0 and to.x <= limit.x and to.y <= limit.y {
+      whole.add(@color_of(tile))
+    }
+  }
+
+  whole.size == @inks.count()
+}
+
+// Returns the box around a copy and its stroke, which is a pixel wide.
+fn Layout.ink_bounds(self, tile: Motion) -> (Spot, Spot) {
+  move = @grid.transform(tile)
+  (low, high) = paper.bounds(@corners.map(corner => move.apply(corner)))
+  (low - vec2(0.5, 0.5), high + vec2(0.5, 0.5))
+}
+
 // Draws a rectangle of this size, whose top left corner is the swatch's middle.
 pub fn Layout.draw(self, size: Spot, title: Str) -> Text {
   (width, height) = (number(size.x, places), number(size.y, places))
@@ -112,5 +141,5 @@ fn Layout.color_of(self, tile: Motion) -> Color {
 
 // A number that should be exactly on a half may be computed a hair short of it, and still goes up.
 pub fn round_half_up(value: F64) -> Int {
-  (value * (1.0 + 1e-12)).round().to_int() else panic("a print's lengths are finite")
+  (value * (1.0 + float_error)).round().to_int() else panic("a print's lengths are finite")
 }

@@ -196,3 +196,36 @@ test "the nearest whole number of repeats fits a roller, unstretched" (
   expect (after.motif_length() - layout.motif_length()).abs() < 1e-6
   choice.expect_endless_paper(after)
 }
+
+type SheetSide = Int where 50 <= it <= 2000
+type CopiesAlong = Int where 1 <= it <= 12
+
+test "a sheet is the endless paper, and holds the colors that have an uncut copy" (
+  group: Group,
+  pick: u8,
+  width: SheetSide,
+  height: SheetSide,
+  copies_along: CopiesAlong,
+) {
+  size = vec2(F64(width), F64(height))
+  all = choices(group, 4, 1)
+  choice = all[pick % all.size]
+  layout = choice.layout(motif.parse(flag), size.max_abs_component() / F64(copies_along))
+  sheet = layout.read_back(size)
+  expect sheet.size == size
+  choice.expect_endless_paper(sheet)
+
+  uncut = sheet.copies.filter(drawn => {
+    (low, high) = ink_bounds(sheet, drawn)
+    low.x >= 0.0 and low.y >= 0.0 and high.x < size.x + 1e-6 and high.y < size.y + 1e-6
+  })
+
+  expect layout.holds_every_color(size) == fills.all(fill => uncut.any(drawn => drawn.fill == fill))
+}
+
+test "a sheet may end just where the ink of its last color does" {
+  // The third copy's corners reach 78 pixels across and 215.2 down, and its ink half a pixel more.
+  layout = fin_layout(76.0)
+  expect layout.holds_every_color(vec2(78.5, 215.7))
+  expect not layout.holds_every_color(each(vec2(78.499, 2000.0), vec2(2000.0, 215.699)))
+}

@@ -47,6 +47,8 @@ pub fn repeat_lines(layout: Layout, roller: F64?) -> List<Text> {
   lines
 }
 
+pub fn sheet_line(size: Spot) -> Text { "sheet: {size_text(size)}" }
+
 fn size_text(size: Spot) -> Text { "{length_text(size.x)} x {length_text(size.y)} mm" }
 
 fn length_text(length: F64) -> Text {
