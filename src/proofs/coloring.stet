@@ -68,6 +68,31 @@ pub proof fn routes_agree(colored: Coloring, a: [Step], b: [Step], start: Place,
   route_gives_color(colored, b, start, color)
 }
 
+// However many repeats are laid side by side, in two directions and either way along each, every
+// copy lands where the endless paper has one of the same color.
+pub proof fn repeats_join(colored: Coloring, right: Point, down: Point, column: Int, row: Int) {
+  spec across = column * colored.strides_to_repeat(right)
+  spec below = row * colored.strides_to_repeat(down)
+  claim repeats_after(
+    colored.colors,
+    across * right.x + below * down.x,
+    across * right.y + below * down.y,
+  )
+
+  spec width = colored.strides_to_repeat(right)
+  spec height = colored.strides_to_repeat(down)
+  repeats_again(colored, width * right.x, width * right.y, column)
+  repeats_again(colored, height * down.x, height * down.y, row)
+}
+
+proof fn repeats_again(colored: Coloring, x: Int, y: Int, times: Int) {
+  require repeats_after(colored.colors, x, y)
+  claim repeats_after(colored.colors, times * x, times * y)
+  decreases times.abs()
+
+  if times != 0 { repeats_again(colored, x, y, times - times.sign()) }
+}
+
 spec fn appears(colored: Coloring, color: Color) -> Bool {
   any place: Place { color_in(colored.colors, place) == color }
 }
