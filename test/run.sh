@@ -41,6 +41,13 @@ expect_exit 0 "$PROGRAM" flower p3 red gold teal -o flowers
 expect_text flowers/p3-3-colors-04.svg '</svg>'
 expect_text out 'The motif is symmetric'
 
+# The smallest motif on the largest sheet has the most copies.
+expect_exit 0 "$PROGRAM" flower p3 red gold teal --print 4 --size 10 --sheet 2000x2000 -o flowers
+expect_text flowers/p3-3-colors-04-sheet.svg 'width="2000mm" height="2000mm"'
+expect_exit 0 "$PROGRAM" flag p6m red gold --print 1 --size 10 --roller 100 --sheet 2000x2000 -o prints
+[ "$(ls prints | wc -l)" -eq 2 ]
+python3 -c 'import sys, xml.etree.ElementTree as xml; [xml.parse(f) for f in sys.argv[1:]]' prints/*
+
 # Standard output is a full disk, and then a pipe that nobody reads.
 expect_exit 101 sh -c '"$0" "$@" > /dev/full' "$PROGRAM" flag p1 red gold -o unlisted
 expect_text unlisted/p1-2-colors-03.svg '</svg>'
