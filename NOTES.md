@@ -3,7 +3,7 @@
 ## Open questions
 - **Should `--size` count the line around each copy?** A swatch edges each copy with a line of its own
   color, a pixel wide, so that thin parts show. A print scales that line with the rest, and `--size`
-  is measured between the corners, as asked. So the ink is 1% to 2.5% longer than the size. The
+  is measured between the corners, as asked. So the ink is about 1% or 2% longer than the size. The
   alternatives are to measure the ink, which would change every repeat's size, and to drop the line,
   which would lose thin parts that the swatch shows.
 

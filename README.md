@@ -2,7 +2,8 @@
 
 Give `trade-places` a polygon, one of the seventeen wallpaper groups and two to four colors. It finds
 every scheme in which each turn, slide or reflection of that group trades the colors consistently,
-and saves an SVG swatch of each, with a key that shows what the basic moves do.
+and saves an SVG swatch of each, with a key that shows what the basic moves do. Once you've chosen
+one, it saves that scheme at its real size for the printer.
 
     stet build -o tmp/trade-places
     tmp/trade-places motifs/bird.txt p6 crimson goldenrod teal -o tmp/swatches
@@ -31,7 +32,44 @@ With `p4` in place of `p6`, it prints `No scheme exists for p4 with 3 colors.`
 
 It exits with 0 even if no scheme exists, with 2 for wrong input, and with 3 if it can't save. If
 standard output can't be written, it exits with 101, except that a pipe whose reader has gone ends it
-quietly, which a shell shows as 141. The swatches are saved by then.
+quietly, which a shell shows as 141. The files are saved by then.
+
+## From swatch to printer
+
+Choose a swatch, and run the same command again, with the same colors in the same order and any
+`--first`. Add `--print` with the swatch's number, and `--size`. If the press has a roller, or you
+want a whole sheet, add those too:
+
+    tmp/trade-places motifs/bird.txt p6 crimson goldenrod teal -o tmp/prints \
+      --print 1 --size 42.5 --roller 640 --sheet 700x500
+
+That saves two files in place of the swatches, and prints:
+
+    p6 has 2 schemes with 3 colors.
+
+    p6-3-colors-01-repeat.svg
+      sixth turn: goldenrod <-> teal
+      lower third turn: crimson -> goldenrod -> teal -> crimson
+      motif: 39.4 mm long
+      repeat: 277.1 x 160.0 mm, with 12 copies of each color
+      roller: 4 repeats around 640.0 mm
+
+    p6-3-colors-01-sheet.svg
+      sheet: 700.0 x 500.0 mm
+
+Send the repeat to a press, or the sheet to a printer that takes a whole page, and have it printed at
+100%. The list rounds its lengths, but each file has its real size. All lengths are in millimeters,
+and may have decimals.
+
+- **`--print N`** saves scheme N's repeat. That's the smallest upright rectangle that makes the
+  endless paper when it's laid edge to edge. Its top left corner is the swatch's middle.
+- **`--size`**, from 10 to 500, is the motif's length between its two farthest corners. As on the
+  swatch, a thin line of a copy's own color runs around it, which adds about 1% or 2%.
+- **`--roller`**, from 100 to 2000, is the roller's circumference. The whole pattern is rescaled so
+  that the nearest whole number of repeats fits around it, so read the motif's final length in the
+  list.
+- **`--sheet WIDTHxHEIGHT`**, each from 50 to 2000, also saves that much of the paper in one piece,
+  with no joins to print as hairlines. It's refused if it wouldn't hold a whole copy of every color.
 
 ## Symmetric motifs
 
@@ -69,6 +107,9 @@ Proved of every coloring that passes that check, on the endless plane:
 - With a scheme from the search, every color appears somewhere, whichever the first copy has.
 - Two different schemes from the search never give colorings that differ only by color names, when
   they're compared copy for copy. That no swatch is another slid sideways is only tested.
+- The slide that's found for a repeat's side lays every copy's place on that of a copy of the same
+  color, and no shorter slide along that line of the grid does. Any number of the two sides' slides,
+  either way, keeps the colors too. That those copies also face the same way is only tested.
 
 Proved of the colors, given a library that reads CSS colors correctly:
 - Those that are accepted are the ones that you listed, in order, opaque and all different, if only
@@ -76,10 +117,13 @@ Proved of the colors, given a library that reads CSS colors correctly:
 - Looking one up for `--first` finds it just if you listed it, under any spelling.
 
 Proved of saving:
-- Each swatch is saved only after a check that its path doesn't lead to your motif's file.
+- Each swatch, repeat or sheet is saved only after a check that its path doesn't lead to your
+  motif's file.
+- A run that refuses your colors, motif, scheme number, lengths or sheet has saved nothing, and made
+  no folder. Which requests it refuses is only tested.
 
-The proofs take the group's moves and rules as listed. They don't cover placing the motif, the
-drawing, or that each scheme is passed on to be colored, saved and printed.
+The proofs take the group's moves and rules as listed. They don't cover placing the motif, sizes
+in millimeters, the drawing, or that each scheme is passed on to be colored, saved and printed.
 
 Only tested, for every group:
 - The listed moves and rules are those of the named group, and each move's name fits just one of
@@ -97,6 +141,14 @@ Only tested, for every group:
 - With round and generated symmetric motifs, every extra slide misses by 4 pixels too. But for the
   two limits above, the generated ones' other extra moves miss by at least 1.
 - No swatch of the heart or the six-pointed star is another slid sideways and renamed.
+- With a flag, for every scheme and first color, the repeat's SVG has the copies and colors of a
+  slow model of the endless paper. Its cut copies continue at the opposite edge, no shorter slide
+  right or down keeps it, and each color has the count that's listed.
+- Every scheme's saved repeat is the swatch of the same number, at the listed size. With two
+  symmetric motifs and with generated polygons, sampled repeats match their swatches and join up too.
+
+Rollers and sheets are tested on generated sizes, against the same model. A roller of exactly half a
+repeat more, and a sheet that only just holds its colors, are tested on examples.
 
 That every color stands out from the paper is tested on chosen and generated colors. Reading the
 motif is tested on generated numbers, comments and line endings. Finding a symmetry is tested on
