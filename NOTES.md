@@ -1,11 +1,10 @@
 # Notes
 
 ## Open questions
-- **Should `--size` count the line around each copy?** A swatch edges each copy with a line of its own
-  color, a pixel wide, so that thin parts show. A print scales that line with the rest, and `--size`
-  is measured between the corners, as asked. So the ink is about 1% or 2% longer than the size. The
-  alternatives are to measure the ink, which would change every repeat's size, and to drop the line,
-  which would lose thin parts that the swatch shows.
+- **How close to one of the colors may `--paper` be?** The ticket sets no limit, but white hearts on
+  white paper would break rule 3. So a named paper has to show every color as clearly as the command's
+  own papers do, and is refused otherwise. That also refuses some tone on tone that can be made out,
+  such as crimson on firebrick, or ivory on white. The alternative is a lower limit for a named paper.
 
 ## Rules that must always hold
 1. A copy gets the same color whichever sequence of moves reaches it.
@@ -22,6 +21,8 @@
    whole, and has the color that its scheme gives it.
 10. No narrower or shorter repeat would do that.
 11. What I print is the swatch that I chose, with all my colors, at the size that the command says.
+12. Every file that a run saves has exactly the paper that I named.
+13. Choosing a paper never moves or recolors a copy.
 
 ## Other rules
 - A scheme is a way of trading colors. It gets one swatch, and `--first` draws its other pictures
@@ -45,8 +46,14 @@
   be a slip for `4.5,3`.
 - Colors have to be opaque and different from each other, however they're spelled. They may be
   close to each other, for tone on tone, but each must still stand out from the paper.
-- The paper is cream. If one of the colors is close to cream, it's whichever of five papers shows the
-  faintest color best.
+- Without `--paper`, the paper is cream. If one of the colors is close to cream, it's whichever of five
+  papers shows the faintest color best.
+- A named paper is refused if it isn't an opaque color, or if one of the colors doesn't stand out from
+  it, even when no scheme exists. It's never adjusted, or swapped for another.
+- A color stands out if it's at least 0.1 from the paper in Oklab, where black and white are 1 apart,
+  and its red, green or blue differs by at least 20 of 255. The second only matters near black.
+- The key's lettering and lines are dark on a paper whose Oklab lightness is over 0.6, and light on
+  any other.
 - A swatch is 960 pixels square, above its key. It's a sample, and its edges needn't join up.
 - The folder is made if it's missing, unless there's no scheme to save. A swatch replaces a file of
   the same name, which depends only on the group, the number of colors and the scheme's number. If
@@ -54,6 +61,8 @@
 - The list is printed once every swatch is saved. If a save fails, the earlier swatches stay.
 - `--print` saves a repeat, and then any sheet, by the same rules. A sheet from an earlier run stays
   unless it's replaced. A refused request saves nothing, not even the folder.
+- `--size` is measured between the motif's corners. The thin line around each copy stays, and is
+  scaled with the rest, so the ink is about 1% or 2% longer.
 - A length is written with digits and at most one decimal point, so `1e2`, `+40` and `40mm` are
   malformed. A sheet's two lengths have a small `x` between them.
 - A scheme's number is written with digits, as in `2` or `02`. Anything else, or 0, is refused even
