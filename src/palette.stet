@@ -1,4 +1,4 @@
-// The colors that the designer asked for.
+// The colors that the designer asked for, and the paper that they're shown on.
 import colors
 import vectors
 import ./trades { Color, ColorCount }
@@ -6,7 +6,8 @@ import ./trades { Color, ColorCount }
 // The name is as the designer wrote it.
 pub data Ink { name: Text, value: colors.Color }
 
-pub type Palette { pub readonly inks: List<Ink> } where 2 <= inks.size <= 4
+pub type Palette { pub readonly inks: List<Ink>, named_paper: colors.Color? = none }
+  where 2 <= inks.size <= 4
   // A repeated ink, or a clear one, would hide a color on the swatch.
   claim every later in 0..@inks.size {
     every earlier in 0..later { @inks[earlier].value != @inks[later].value }
@@ -20,6 +21,7 @@ pub type Problem =
   | see_through(Text)
   | repeated(Text, Text)
   | not_listed(Text)
+  | hidden(ink: Text, paper: Text)
 
 pub fn Problem.message(self) -> Text {
   match self {
@@ -28,7 +30,14 @@ pub fn Problem.message(self) -> Text {
     :see_through(name) => "{name} isn't opaque"
     :repeated(first, second) => "{first} and {second} are the same color"
     :not_listed(name) => "{name} isn't one of the colors that you listed"
+    :hidden(ink, paper) => "{ink} wouldn't stand out on {paper} paper. Change one of them"
   }
+}
+
+fn parse_opaque(name: Str) -> colors.Color {
+  value = colors.parse(name) else fail Problem.unknown(name)
+  if value.alpha() != 255 { fail Problem.see_through(name) }
+  value
 }
 
 pub fn parse(names: [Text]) -> Palette {
@@ -42,8 +51,7 @@ pub fn parse(names: [Text]) -> Palette {
 
   var inks = List<Ink>()
   for name in names {
-    value = colors.parse(name) else fail Problem.unknown(name)
-    if value.alpha() != 255 { fail Problem.see_through(name) }
+    value = parse_opaque(name)
     if inks.first_where(ink => ink.value == value) is some(twin) {
       fail Problem.repeated(twin.name, name)
     }
@@ -81,8 +89,30 @@ const backgrounds = [cream, midnight, kraft, mist, royal_blue]
 
 const clear_distance = 0.1
 
-// Returns cream if every ink shows on it, or else the paper on which the faintest ink shows best.
+// Oklab stretches the darkest colors, so that #040404 is a clear distance from black. So an ink's
+// red, green or blue also has to differ from a named paper's by this much. On the backgrounds
+// above, an ink at a clear distance always does.
+const clear_channel_gap = 20
+
+pub fn Palette.choose_paper(edit self, name: Str) {
+  paper = parse_opaque(name)
+  if @inks.first_where(ink => not stands_out(ink.value, paper)) is some(faint) {
+    fail Problem.hidden(faint.name, name)
+  }
+
+  @named_paper = paper
+}
+
+fn stands_out(ink: colors.Color, paper: colors.Color) -> Bool {
+  channels = [(ink.red(), paper.red()), (ink.green(), paper.green()), (ink.blue(), paper.blue())]
+  distance(ink, paper) >= clear_distance
+    and channels.any(((a, b)) => (Int(a) - b).abs() >= clear_channel_gap)
+}
+
+// Returns the paper that was named. With none, it's cream if every ink shows on that, or else the
+// paper on which the faintest ink shows best.
 pub fn Palette.background(self) -> colors.Color {
+  if @named_paper is some(paper) { return paper }
   if @least_distance(cream) >= clear_distance { return cream }
   backgrounds.max_by(paper => @least_distance(paper)) else panic("there are no backgrounds")
 }
@@ -109,6 +139,35 @@ expect parse(["gold", "teal"]).background() == cream
 expect parse(["white", "teal"]).background() == midnight
 expect parse(["white", "black"]).background() == kraft
 expect parse(["#fbf6ea", "#161a26", "#7d6245", "#9fb4c4"]).background() == royal_blue
+
+test "a paper that shows every ink is used as it's named" {
+  (ink, paper) = each(
+    ("pink", "white"),
+    ("#ddd", "white"),
+    ("navy", "black"),
+    ("#140000", "black"),
+    ("black", "#001400"),
+    ("#000014", "black"),
+  )
+  var chosen = parse(["teal", ink])
+  chosen.choose_paper(paper)
+  expect chosen.background() == colors.parse(paper)
+}
+
+test "a paper that would hide an ink is refused" {
+  (ink, paper) = each(
+    ("white", "#fff"),
+    ("ivory", "white"),
+    ("#dedede", "white"),
+    ("crimson", "firebrick"),
+    ("#040404", "black"),
+    ("black", "#131313"),
+  )
+  var names: List<Text> = ["teal", "gold", "blue"]
+  names.insert(each(0..=3), ink)
+  var chosen = parse(names)
+  expect chosen.choose_paper(paper) fails Problem.hidden(_, _)
+}
 
 expect parse(["teal", "#e4572e", "rgb(1 2 3)"]).count() == 3
 expect parse(["red"]) fails :wrong_count(1)

@@ -24,11 +24,13 @@ fn pictures(
   })
 }
 
-fn first_swatch(drawn: Motif, group: Group, names: [Text]) -> Text {
+fn first_swatch(drawn: Motif, group: Group, names: [Text], paper_name: Str? = none) -> Text {
   pattern = group.pattern()
   colored = coloring.spread(pattern, schemes.find(pattern, names.size)[0], 0)
     else panic("there's no coloring")
-  Design(drawn, pattern, palette.parse(names)).draw(colored, "A title")
+  var chosen = palette.parse(names)
+  if paper_name is some(name) { chosen.choose_paper(name) }
+  Design(drawn, pattern, chosen).draw(colored, "A title")
 }
 
 // This uses as few colors as the group allows, which is quickest.
@@ -96,6 +98,10 @@ fn expect_all_visible(names: [Text]) {
 
   expect papers.has(shown.background)
   expect (shown.background == papers[0]) == names.all(name => contrast(name, papers[0]) >= 0.1)
+
+  // The designer may also name the paper that was picked for her.
+  expect picture.parse(first_swatch(motif.parse("0,0 4,1 1,3"), :p1, names, shown.background))
+    == shown
 }
 
 test "every color shows on the paper, even if the colors are those of the papers" {
@@ -111,6 +117,35 @@ test "any colors show on the paper" (others: Channels) {
   for (red, green, blue) in others { _ = names.push_unique(hex(colors.rgb(red, green, blue))) }
   if names.size >= 2 { expect_all_visible(names) }
 }
+
+// Each ink is only a little way from the paper, since that's where the limit is.
+test "any paper is drawn as it's named, unless it hides a color" (
+  paper_channels: [u8; 3],
+  offsets: [i8; 3],
+) {
+  dimming = each(1, 8)
+  behind = paper_channels.map(channel => Int(channel) / dimming)
+  near = List.filled_by(3, i => (behind[i] + offsets[i] / 3).clamp(0, 255))
+  (paper_name, ink) = (hex_of(behind), hex_of(near))
+  names: List<Text> = [hex_of(behind.map(channel => (channel + 128) % 256)), ink]
+  is_clear = names.all(name => contrast(name, paper_name) >= 0.1)
+    and [0, 1, 2].any(i => (near[i] - behind[i]).abs() >= 20)
+
+  drawn = motif.parse("0,0 4,1 1,3")
+  if not is_clear {
+    expect first_swatch(drawn, :p1, names, paper_name) fails palette.Problem.hidden(_, _)
+    return
+  }
+
+  shown = picture.parse(first_swatch(drawn, :p1, names, paper_name))
+  plain = picture.parse(first_swatch(drawn, :p1, names))
+  expect shown == Picture { ..plain, background: paper_name, pen: shown.pen }
+
+  // A middle gray is about this far from both pens.
+  expect contrast(shown.pen, paper_name) >= 0.3
+}
+
+fn hex_of(channels: [Int]) -> Text { "#{channels.map(channel => channel.hex(2)).join("")}" }
 
 // The other tests read numbers and colors from the SVG, and take for granted what's checked here:
 // that each copy is the motif, on top of the paper, with nothing to cover it, move it or cut it
