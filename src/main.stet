@@ -20,6 +20,7 @@ data Options {
   colors: List<Text>,  // two to four CSS colors, such as teal or '#e4572e'
   out: cli.File,       // the folder for the SVG files
   first: Text?,        // the first copy's color, which is one of the COLORs (default: the first)
+  paper: Text?,        // the CSS color behind the copies (default: one that suits the COLORs)
   print: Text?,        // save this scheme's repeat for the printer, in place of the swatches
   size: Text?,         // the printed motif's length, from 10 to 500 millimeters
   roller: Text?,       // rescale so that whole repeats fit this circumference, from 100 to 2000
@@ -32,6 +33,7 @@ Options is cli.Cli {
   colors as "COLOR",
   out as "-o --out FOLDER",
   first as "--first COLOR",
+  paper as "--paper COLOR",
   print as "--print N",
   size as "--size MM",
   roller as "--roller MM",
@@ -44,6 +46,12 @@ type Failure = bad_input(Text) | write_failed(Text)
 fn read_motif(path: Path) -> Motif {
   text = io.read_text(path) catch e { fail Failure.bad_input(e.unquoted()) }
   motif.parse(text) catch e { fail Failure.bad_input("{path}: {e.message()}") }
+}
+
+fn read_palette(options: Options) -> Palette {
+  var inks = palette.parse(options.colors)
+  if options.paper is some(name) { inks.choose_paper(name) }
+  inks
 }
 
 fn first_color(options: Options, inks: Palette) -> Color {
@@ -145,7 +153,7 @@ fn run(options: Options) {
 
   claim never uses files except [files.read, io.make_folders, io.save]
 
-  inks = palette.parse(options.colors) catch e { fail Failure.bad_input(e.message()) }
+  inks = read_palette(options) catch e { fail Failure.bad_input(e.message()) }
   first = first_color(options, inks) catch e { fail Failure.bad_input(e.message()) }
   ordered = order.parse(options.print, options.size, options.roller, options.sheet) catch e {
     fail Failure.bad_input(e.message())

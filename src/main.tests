@@ -625,3 +625,176 @@ test "a repeat or a sheet never replaces the motif" with scenarios {
     expect saved(path) == fin
   })
 }
+
+const dark_pen = "#2b2b33"
+const light_pen = "#f4f1ea"
+
+// Expects this list, and this paper and pen on each swatch that it names.
+fn expect_swatches_on(motif_text: Str, arguments: Str, expected: Str, background: Str, pen: Str) {
+  with_tool(() => {
+    write_file("motif.txt", motif_text)
+    expect run_command("motif.txt {arguments} -o out") == CommandResult { stdout: expected }
+    for name in listed_files(expected) {
+      shown = picture.parse(saved("out/{name}"))
+      expect shown.background == background and shown.pen == pen
+    }
+  })
+}
+
+fn listed_files(list: Str) -> List<Str> { list.lines().filter(line => line.ends_with(".svg")) }
+
+test "--paper gives the paper of every swatch" with scenarios {
+  expected = """
+    p6 has 2 schemes with 3 colors.
+
+    p6-3-colors-01.svg
+      sixth turn: black <-> gold
+      lower third turn: white -> black -> gold -> white
+
+    p6-3-colors-02.svg
+      sixth turn: white -> black -> gold -> white
+      lower third turn: white -> gold -> black -> white
+
+    """
+  expect_swatches_on(
+    pennant,
+    "p6 white black gold --paper firebrick",
+    expected,
+    "#b22222",
+    light_pen,
+  )
+}
+
+test "a white paper stays white, and its key is dark" with scenarios {
+  expected = """
+    p3 has 4 schemes with 3 colors.
+    The motif is symmetric, so it's set askew in its tile.
+
+    p3-3-colors-01.svg
+      left third turn: no change
+      lower third turn: crimson -> darkgreen -> navy -> crimson
+
+    p3-3-colors-02.svg
+      left third turn: crimson -> darkgreen -> navy -> crimson
+      lower third turn: no change
+
+    p3-3-colors-03.svg
+      left third turn: crimson -> darkgreen -> navy -> crimson
+      lower third turn: crimson -> darkgreen -> navy -> crimson
+
+    p3-3-colors-04.svg
+      left third turn: crimson -> darkgreen -> navy -> crimson
+      lower third turn: crimson -> navy -> darkgreen -> crimson
+
+    """
+  arguments = "p3 crimson darkgreen navy --paper #ffffff"
+  expect_swatches_on(Shape.heart.points, arguments, expected, "#ffffff", dark_pen)
+}
+
+test "the paper doesn't count as a fifth color" with scenarios {
+  expected = """
+    p4 has 7 schemes with 4 colors.
+
+    p4-4-colors-01.svg
+      upper quarter turn: white <-> limegreen
+      lower quarter turn: crimson -> white -> pink -> limegreen -> crimson
+
+    p4-4-colors-02.svg
+      upper quarter turn: crimson <-> pink, white <-> limegreen
+      lower quarter turn: crimson -> pink -> white -> limegreen -> crimson
+
+    p4-4-colors-03.svg
+      upper quarter turn: crimson <-> pink, white <-> limegreen
+      lower quarter turn: crimson <-> white, pink <-> limegreen
+
+    p4-4-colors-04.svg
+      upper quarter turn: crimson -> pink -> white -> limegreen -> crimson
+      lower quarter turn: pink <-> limegreen
+
+    p4-4-colors-05.svg
+      upper quarter turn: crimson -> pink -> white -> limegreen -> crimson
+      lower quarter turn: crimson <-> pink, white <-> limegreen
+
+    p4-4-colors-06.svg
+      upper quarter turn: crimson -> pink -> white -> limegreen -> crimson
+      lower quarter turn: crimson -> pink -> white -> limegreen -> crimson
+
+    p4-4-colors-07.svg
+      upper quarter turn: crimson -> pink -> white -> limegreen -> crimson
+      lower quarter turn: crimson -> limegreen -> white -> pink -> crimson
+
+    """
+  arguments = "p4 crimson pink white limegreen --paper black"
+  expect_swatches_on(pennant, arguments, expected, "#000000", light_pen)
+}
+
+test "--paper gives the paper of the repeat and the sheet" with scenarios {
+  expected = """
+    p6 has 2 schemes with 3 colors.
+
+    p6-3-colors-02-repeat.svg
+      sixth turn: red -> gold -> white -> red
+      lower third turn: red -> white -> gold -> red
+      motif: 42.2 mm long
+      repeat: 92.4 x 160.0 mm, with 4 copies of each color
+      roller: 4 repeats around 640.0 mm
+
+    p6-3-colors-02-sheet.svg
+      sheet: 700.0 x 500.0 mm
+
+    """
+  options =
+    "--first white --paper 'rgb(20 30 70)' --print 2 --size 42.5 --roller 640 --sheet 700x500"
+  with_tool(() => {
+    write_file("pennant", pennant)
+    expect run_command("pennant p6 red gold white {options} -o out")
+      == CommandResult { stdout: expected }
+    for name in listed_files(expected) {
+      expect picture.parse_print(saved("out/{name}")).background == "#141e46"
+    }
+  })
+}
+
+test "a named paper changes nothing but the paper and the key's pen" with scenarios {
+  run_as_written()
+  set_time_limit(120s)
+
+  group = each(Group.all)
+  count = each(2..=4)
+  printed = each("", "--print 1 --size 20 --roller 300 --sheet 400x400")
+  command = "flag {group.name} {names[..count].join(" ")} --first gold {printed}"
+  with_tool(() => {
+    plain = run_command("{command} -o plain")
+    expect plain.exit_code == 0
+    expect run_command("{command} -o named --paper #030201") == plain
+    for name in listed_files(plain.stdout) {
+      recolored = saved("plain/{name}").replace("#fbf6ea", "#030201").replace(dark_pen, light_pen)
+      expect saved("named/{name}") == recolored and recolored.count("#030201") == 1
+    }
+  })
+}
+
+test "refuses a paper that it can't use, even when no scheme exists" with scenarios {
+  (name, message) = each(
+    ("bleu", "bleu isn't a color. Use a CSS color, such as teal or '#e4572e'"),
+    ("#00008080", "#00008080 isn't opaque"),
+    ("transparent", "transparent isn't opaque"),
+    ("#f00", "red wouldn't stand out on #f00 paper. Change one of them"),
+    ("darkcyan", "teal wouldn't stand out on darkcyan paper. Change one of them"),
+  )
+  options = "--paper {name} {each("", "--print 1 --size 40")}"
+  expect_refused(pennant, "{each("p6", "p4")} red gold teal {options}", message)
+}
+
+test "a good paper doesn't change that no scheme exists" with scenarios {
+  expect_list(pennant, "p4 red gold teal --paper black", "No scheme exists for p4 with 3 colors.\n")
+}
+
+test "the paper isn't one of the colors" with scenarios {
+  expect_refused(pennant, "p1 red --paper navy", "expected two to four colors, but got 1")
+  expect_refused(
+    pennant,
+    "p1 red gold --paper navy --first navy",
+    "navy isn't one of the colors that you listed",
+  )
+}
