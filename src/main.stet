@@ -1,4 +1,5 @@
 import cli
+import colors
 import io
 import system
 import ./coloring { Coloring }
@@ -49,6 +50,8 @@ fn read_motif(path: Path) -> Motif {
 }
 
 fn read_palette(options: Options) -> Palette {
+  claim if succeeds and options.paper is some(name) { result.background() == colors.parse(name) }
+
   var inks = palette.parse(options.colors)
   if options.paper is some(name) { inks.choose_paper(name) }
   inks

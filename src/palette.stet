@@ -15,6 +15,9 @@ pub type Palette { pub readonly inks: List<Ink>, named_paper: colors.Color? = no
 
   claim every ink in @inks { ink.value.alpha() == 255 }
 
+  // So would a paper of the same color.
+  claim every ink in @inks { @named_paper != ink.value }
+
 pub type Problem =
   | wrong_count(Size)
   | unknown(Text)
@@ -95,6 +98,11 @@ const clear_distance = 0.1
 const clear_channel_gap = 20
 
 pub fn Palette.choose_paper(edit self, name: Str) {
+  claim @inks == old @inks
+  claim if succeeds {
+    @background() == colors.parse(name) and @background().alpha() == 255
+  }
+
   paper = parse_opaque(name)
   if @inks.first_where(ink => not stands_out(ink.value, paper)) is some(faint) {
     fail Problem.hidden(faint.name, name)
