@@ -48,6 +48,13 @@ expect_exit 0 "$PROGRAM" flag p6m red gold --print 1 --size 10 --roller 100 --sh
 [ "$(ls prints | wc -l)" -eq 2 ]
 python3 -c 'import sys, xml.etree.ElementTree as xml; [xml.parse(f) for f in sys.argv[1:]]' prints/*
 
+# The same prints on a named paper, which the shell passes as one argument.
+expect_exit 0 "$PROGRAM" flag p6m red gold --print 1 --size 10 --roller 100 --sheet 2000x2000 \
+  --paper 'rgb(20 30 70)' -o night
+for kind in repeat sheet; do
+  sed 's/#fbf6ea/#141e46/' "prints/p6m-2-colors-01-$kind.svg" | cmp - "night/p6m-2-colors-01-$kind.svg"
+done
+
 # Standard output is a full disk, and then a pipe that nobody reads.
 expect_exit 101 sh -c '"$0" "$@" > /dev/full' "$PROGRAM" flag p1 red gold -o unlisted
 expect_text unlisted/p1-2-colors-03.svg '</svg>'
@@ -65,3 +72,4 @@ expect_text err 'p4g'
 
 expect_exit 0 "$PROGRAM" --help
 expect_text out usage
+expect_text out '--paper COLOR'
