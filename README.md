@@ -29,6 +29,10 @@ With `p4` in place of `p6`, it prints `No scheme exists for p4 with 3 colors.`
 - **`--first COLOR`** gives another of your colors to the first copy, whose tile has a corner at the
   middle of the swatch. The moves trade the colors as before, but the picture can look quite
   different. The file names stay the same, so use another folder to keep both.
+- **`--paper COLOR`** gives the color behind the copies and the key, as in `--paper black` or
+  `--paper '#f3e2c7'`. It has to be opaque, and isn't one of your two to four colors. A paper is
+  refused if one of those wouldn't stand out on it, like white or ivory on white. The schemes, the
+  list and the file names stay the same. Without it, the command picks a paper that shows your colors.
 
 It exits with 0 even if no scheme exists, with 2 for wrong input, and with 3 if it can't save. If
 standard output can't be written, it exits with 101, except that a pipe whose reader has gone ends it
@@ -37,8 +41,9 @@ quietly, which a shell shows as 141. The files are saved by then.
 ## From swatch to printer
 
 Choose a swatch, and run the same command again, with the same colors in the same order and any
-`--first`. Add `--print` with the swatch's number, and `--size`. If the press has a roller, or you
-want a whole sheet, add those too:
+`--first`. **Give the same `--paper` too,** or the command will pick the print's paper itself. Add
+`--print` with the swatch's number, and `--size`. If the press has a roller, or you want a whole
+sheet, add those too:
 
     tmp/trade-places motifs/bird.txt p6 crimson goldenrod teal -o tmp/prints \
       --print 1 --size 42.5 --roller 640 --sheet 700x500
@@ -115,12 +120,14 @@ Proved of the colors, given a library that reads CSS colors correctly:
 - Those that are accepted are the ones that you listed, in order, opaque and all different, if only
   slightly. That a good list is accepted is only tested.
 - Looking one up for `--first` finds it just if you listed it, under any spelling.
+- A `--paper` that's accepted is kept exactly as you named it, is opaque, and is none of your colors.
+  Choosing it changes none of them. That it's then drawn in each file is only tested.
 
 Proved of saving:
 - Each swatch, repeat or sheet is saved only after a check that its path doesn't lead to your
   motif's file.
-- A run that refuses your colors, motif, scheme number, lengths or sheet has saved nothing, and made
-  no folder. Which requests it refuses is only tested.
+- A run that refuses your colors, paper, motif, scheme number, lengths or sheet has saved nothing, and
+  made no folder. Which requests it refuses is only tested.
 
 The proofs take the group's moves and rules as listed. They don't cover placing the motif, sizes
 in millimeters, the drawing, or that each scheme is passed on to be colored, saved and printed.
@@ -146,11 +153,15 @@ Only tested, for every group:
   right or down keeps it, and each color has the count that's listed.
 - Every scheme's saved repeat is the swatch of the same number, at the listed size. With two
   symmetric motifs and with generated polygons, sampled repeats match their swatches and join up too.
+- With `--paper`, every swatch, and one scheme's repeat and sheet, has that paper. Apart from the paper
+  and the key's lettering and lines, those files and the list are the same as without it.
 
 Rollers and sheets are tested on generated sizes, against the same model. A roller of exactly half a
 repeat more, and a sheet that only just holds its colors, are tested on examples.
 
-That every color stands out from the paper is tested on chosen and generated colors. Reading the
-motif is tested on generated numbers, comments and line endings. Finding a symmetry is tested on
-generated outlines, and its limit on examples. The refusals and what happens when a save fails are
-tested on examples too. The tests read the SVG's text, and don't render it.
+That every color stands out from the paper is tested on chosen and generated colors, and so is which
+named papers are accepted.
+
+Reading the motif is tested on generated numbers, comments and line endings. Finding a symmetry is
+tested on generated outlines, and its limit on examples. The refusals and what happens when a save
+fails are tested on examples too. The tests read the SVG's text, and don't render it.
