@@ -101,9 +101,9 @@ Proved of the search:
 - No two schemes differ only by color names.
 - Every such assignment is found, under some names. So when the search finds none, there is none.
 
-Checked on every run, before a swatch is drawn:
-- In one full repeat of the pattern, each basic move and its inverse trade every copy's color as the
-  scheme says. If they didn't, the command would stop rather than draw it.
+Checked on every run, before a swatch or a print is drawn:
+- Each basic move and its inverse trade every copy's color as the scheme says, over a patch that
+  repeats to make the whole paper. If they didn't, the command would stop rather than draw it.
 
 Proved of every coloring that passes that check, on the endless plane:
 - It has the scheme and the first color that it was given. Each basic move trades every copy's color
@@ -112,16 +112,17 @@ Proved of every coloring that passes that check, on the endless plane:
 - With a scheme from the search, every color appears somewhere, whichever the first copy has.
 - Two different schemes from the search never give colorings that differ only by color names, when
   they're compared copy for copy. That no swatch is another slid sideways is only tested.
-- The slide that's found for a repeat's side lays every copy's place on that of a copy of the same
-  color, and no shorter slide along that line of the grid does. Any number of the two sides' slides,
-  either way, keeps the colors too. That those copies also face the same way is only tested.
+- The colors line up however many repeats are laid across and down, and wouldn't with a narrower or
+  shorter repeat. That the copies also face the same way at each join is only tested.
 
-Proved of the colors, given a library that reads CSS colors correctly:
-- Those that are accepted are the ones that you listed, in order, opaque and all different, if only
+Proved of the colors, trusting the library that reads each CSS color as a plain `#rrggbb`. It
+changes a color that's too vivid for sRGB, so `color(display-p3 1 0 0)` counts as `#ff0000`.
+- Your colors, if accepted, are the ones that you listed, in order, opaque and all different, if only
   slightly. That a good list is accepted is only tested.
-- Looking one up for `--first` finds it just if you listed it, under any spelling.
-- A `--paper` that's accepted is kept exactly as you named it, is opaque, and is none of your colors.
-  Choosing it changes none of them. That it's then drawn in each file is only tested.
+- The color for `--first` is found if you listed it, under any spelling, and otherwise it isn't.
+- Your `--paper`, if accepted, is the one that you named, is opaque, and is none of your colors. It
+  leaves your list of colors as it was. That every file has that paper, and that no copy is moved or
+  recolored by it, is only tested.
 
 Proved of saving:
 - Each swatch, repeat or sheet is saved only after a check that its path doesn't lead to your
@@ -129,8 +130,9 @@ Proved of saving:
 - A run that refuses your colors, paper, motif, scheme number, lengths or sheet has saved nothing, and
   made no folder. Which requests it refuses is only tested.
 
-The proofs take the group's moves and rules as listed. They don't cover placing the motif, sizes
-in millimeters, the drawing, or that each scheme is passed on to be colored, saved and printed.
+The proofs take the group's moves and rules as the program lists them. They don't cover placing the
+motif, sizes in millimeters or the drawing. Nor do they show that your colors, your `--first` and each
+scheme are passed on to the saved files and the list.
 
 Only tested, for every group:
 - The listed moves and rules are those of the named group, and each move's name fits just one of
@@ -160,7 +162,8 @@ Rollers and sheets are tested on generated sizes, against the same model. A roll
 repeat more, and a sheet that only just holds its colors, are tested on examples.
 
 That every color stands out from the paper is tested on chosen and generated colors, and so is which
-named papers are accepted.
+named papers are accepted. Standing out is a measured difference, and near black a color can pass
+and still be very hard to see, like `#000014` on black. So look at the swatch before you print.
 
 Reading the motif is tested on generated numbers, comments and line endings. Finding a symmetry is
 tested on generated outlines, and its limit on examples. The refusals and what happens when a save
