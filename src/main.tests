@@ -786,6 +786,33 @@ test "refuses a paper that it can't use, even when no scheme exists" with scenar
   expect_refused(pennant, "{each("p6", "p4")} red gold teal {options}", message)
 }
 
+test "refuses a dark paper on which a dark color can barely be found" with scenarios {
+  (arguments, ink, paper_name) = each(
+    ("p6 #000014 gold crimson", "#000014", "black"),
+    ("p6 black gold crimson", "black", "#0a0a18"),
+    ("p4 gold black crimson", "black", "#00003f"),
+  )
+  message = "{ink} wouldn't stand out on {paper_name} paper. Change one of them"
+  expect_refused(pennant, "{arguments} --paper {paper_name}", message)
+}
+
+test "accepts tone on tone that's easy to see" with scenarios {
+  (first, second, paper_name) = each(
+    ("white", "pink", "#f3e2c7"),
+    ("lavender", "teal", "white"),
+    ("#000040", "#1a1a1a", "black"),
+  )
+  expected = """
+    p6 has 1 scheme with 2 colors.
+
+    p6-2-colors-01.svg
+      sixth turn: {first} <-> {second}
+      lower third turn: no change
+
+    """
+  expect_list(pennant, "p6 {first} {second} --paper {paper_name}", expected)
+}
+
 test "a good paper doesn't change that no scheme exists" with scenarios {
   expect_list(pennant, "p4 red gold teal --paper black", "No scheme exists for p4 with 3 colors.\n")
 }
