@@ -87,6 +87,35 @@ fn contrast(a: Str, b: Str) -> F64 {
   vec3(first.0 - second.0, first.1 - second.1, first.2 - second.2).length()
 }
 
+fn channels_of(name: Str) -> List<Int> {
+  color = colors.parse(name) else panic("{name} isn't a color")
+  [color.red(), color.green(), color.blue()]
+}
+
+// This follows the text of WCAG 2.0.
+fn contrast_ratio(a: Str, b: Str) -> F64 {
+  lights = [a, b].map(name => {
+    linear = channels_of(name).map(channel => {
+      share = F64(channel) / 255.0
+      if share <= 0.03928 { share / 12.92 } else { ((share + 0.055) / 1.055).pow(2.4) }
+    })
+
+    0.2126 * linear[0] + 0.7152 * linear[1] + 0.0722 * linear[2]
+  })
+
+  (max(lights[0], lights[1]) + 0.05) / (min(lights[0], lights[1]) + 0.05)
+}
+
+expect (contrast_ratio("black", "white") - 21.0).abs() < 1e-9
+expect contrast_ratio("white", "#f3e2c7").to_fixed(2) == "1.27"
+
+// This is the designer's rule for a paper that she names.
+fn is_easy_to_see(ink: Str, paper_name: Str) -> Bool {
+  if contrast_ratio(ink, paper_name) >= 1.2 { return true }
+  contrast(ink, paper_name) >= 0.1
+    and (channels_of(ink) + channels_of(paper_name)).any(channel => channel >= 64)
+}
+
 const papers: List<Text> = ["#fbf6ea", "#161a26", "#7d6245", "#9fb4c4", "#2f3fb0"]
 
 fn expect_all_visible(names: [Text]) {
@@ -128,8 +157,7 @@ test "any paper is drawn as it's named, unless it hides a color" (
   near = List.filled_by(3, i => (behind[i] + offsets[i] / 3).clamp(0, 255))
   (paper_name, ink) = (hex_of(behind), hex_of(near))
   names: List<Text> = [hex_of(behind.map(channel => (channel + 128) % 256)), ink]
-  is_clear = names.all(name => contrast(name, paper_name) >= 0.1)
-    and [0, 1, 2].any(i => (near[i] - behind[i]).abs() >= 20)
+  is_clear = names.all(name => is_easy_to_see(name, paper_name))
 
   drawn = motif.parse("0,0 4,1 1,3")
   if not is_clear {
@@ -137,12 +165,34 @@ test "any paper is drawn as it's named, unless it hides a color" (
     return
   }
 
+  // Whatever the rule says, a color that's all but the paper's own mustn't be drawn.
+  expect [0, 1, 2].any(i => (near[i] - behind[i]).abs() > 10)
+
   shown = picture.parse(first_swatch(drawn, :p1, names, paper_name))
   plain = picture.parse(first_swatch(drawn, :p1, names))
   expect shown == Picture { ..plain, background: paper_name, pen: shown.pen }
 
   // A middle gray is about this far from both pens.
   expect contrast(shown.pen, paper_name) >= 0.3
+}
+
+// Generated colors seldom land on both sides of a limit, so this walks through each one.
+test "a paper is accepted just when the color is easy to see on it" {
+  paper_name = each("black", "#0a0a18", "#00003f", "#400000", "gray", "#f3e2c7", "white")
+  varied = each(1..8)  // This has a bit for each channel.
+  behind = channels_of(paper_name)
+  for level in 0..256 {
+    ink = hex_of(List.filled_by(3, i => if (varied >> i) & 1 == 1 { level } else { behind[i] }))
+    var chosen = palette.parse([ink, "#1fd12b"])
+    is_accepted = {
+      chosen.choose_paper(paper_name)
+      true
+    } catch :hidden(_, _) {
+      false
+    }
+
+    expect is_accepted == is_easy_to_see(ink, paper_name)
+  }
 }
 
 fn hex_of(channels: [Int]) -> Text { "#{channels.map(channel => channel.hex(2)).join("")}" }
