@@ -1,15 +1,16 @@
 # Notes
 
 ## Open questions
-- **How close to one of the colors may `--paper` be?** The ticket sets no limit, but white hearts on
-  white paper would break rule 3. So a named paper has to show every color as clearly as the command's
-  own papers do, and is refused otherwise. That also refuses some tone on tone that can be made out,
-  such as crimson on firebrick, or ivory on white. The alternative is a lower limit for a named paper.
+- **Should the command's own paper meet the rule for `--paper`?** It's picked by Oklab alone, as the
+  owner asked. So `white '#8e8b84' '#2f3fb0' '#000014'` gets `#161a26`, which would be refused by
+  name, and on which the last color is faint. It takes a color near black, and others that spoil the
+  four lighter papers. The alternative is to pick by the new rule, which would change those swatches.
 
 ## Rules that must always hold
 1. A copy gets the same color whichever sequence of moves reaches it.
 2. Every move of the group trades the colors in the same way all over the paper.
-3. Every scheme uses all the colors that I asked for, and I can see them all on its swatch.
+3. Every scheme uses all the colors that I asked for, and I can see them all on its swatch, and on
+   any paper that I named.
 4. No two schemes differ only by color names. No swatch is another one from the same run, slid
    sideways or with its colors renamed, even if my motif is symmetric.
 5. No scheme is missed, and when none exists, the command says so.
@@ -46,12 +47,10 @@
   be a slip for `4.5,3`.
 - Colors have to be opaque and different from each other, however they're spelled. They may be
   close to each other, for tone on tone, but each must still stand out from the paper.
-- Without `--paper`, the paper is cream. If one of the colors is close to cream, it's whichever of five
-  papers shows the faintest color best.
+- Without `--paper`, the paper is cream. If one of the colors is less than 0.1 from cream in Oklab,
+  it's whichever of five papers is farthest from the nearest color.
 - A named paper is refused if it isn't an opaque color, or if one of the colors doesn't stand out from
   it, even when no scheme exists. It's never adjusted, or swapped for another.
-- A color stands out if it's at least 0.1 from the paper in Oklab, where black and white are 1 apart,
-  and its red, green or blue differs by at least 20 of 255. The second only matters near black.
 - The key's lettering and lines are dark on a paper whose Oklab lightness is over 0.6, and light on
   any other.
 - A swatch is 960 pixels square, above its key. It's a sample, and its edges needn't join up.

@@ -30,9 +30,15 @@ With `p4` in place of `p6`, it prints `No scheme exists for p4 with 3 colors.`
   middle of the swatch. The moves trade the colors as before, but the picture can look quite
   different. The file names stay the same, so use another folder to keep both.
 - **`--paper COLOR`** gives the color behind the copies and the key, as in `--paper black` or
-  `--paper '#f3e2c7'`. It has to be opaque, and isn't one of your two to four colors. A paper is
-  refused if one of those wouldn't stand out on it, like white or ivory on white. The schemes, the
-  list and the file names stay the same. Without it, the command picks a paper that shows your colors.
+  `--paper '#f3e2c7'`. It has to be opaque, and isn't one of your two to four colors. The schemes,
+  the list and the file names stay the same. Without it, the command picks a paper for your colors.
+
+A paper that you name is refused unless each of your colors stands out from it, in one of two ways:
+- Their contrast ratio, as WCAG 2 defines it, is at least 1.2.
+- They're at least 0.1 apart in Oklab, where black and white are 1 apart, and one of them has a red,
+  green or blue of 64 or more, out of 255.
+
+So lavender on white is accepted, but ivory on white and `#000014` on black are refused.
 
 It exits with 0 even if no scheme exists, with 2 for wrong input, and with 3 if it can't save. If
 standard output can't be written, it exits with 101, except that a pipe whose reader has gone ends it
@@ -161,9 +167,9 @@ Only tested, for every group:
 Rollers and sheets are tested on generated sizes, against the same model. A roller of exactly half a
 repeat more, and a sheet that only just holds its colors, are tested on examples.
 
-That every color stands out from the paper is tested on chosen and generated colors, and so is which
-named papers are accepted. Standing out is a measured difference, and near black a color can pass
-and still be very hard to see, like `#000014` on black. So look at the swatch before you print.
+Which named papers are accepted is tested on chosen and generated colors, against a separate model
+of the rule above. A paper that the command picks is only tested to be 0.1 from every color in Oklab,
+and a color near black can still be faint on it. So look at the swatch before you print.
 
 Reading the motif is tested on generated numbers, comments and line endings. Finding a symmetry is
 tested on generated outlines, and its limit on examples. The refusals and what happens when a save

@@ -92,10 +92,11 @@ const backgrounds = [cream, midnight, kraft, mist, royal_blue]
 
 const clear_distance = 0.1
 
-// Oklab stretches the darkest colors, so that #040404 is a clear distance from black. So an ink's
-// red, green or blue also has to differ from a named paper's by this much. On the backgrounds
-// above, an ink at a clear distance always does.
-const clear_channel_gap = 20
+const clear_contrast = 1.2
+
+// Oklab stretches the darkest colors, so that #000014 is a clear distance from black. So on a named
+// paper, that distance only counts if the ink or the paper has this much red, green or blue.
+const least_bright_channel = 64
 
 pub fn Palette.choose_paper(edit self, name: Str) {
   claim @inks == old @inks
@@ -112,10 +113,28 @@ pub fn Palette.choose_paper(edit self, name: Str) {
 }
 
 fn stands_out(ink: colors.Color, paper: colors.Color) -> Bool {
-  channels = [(ink.red(), paper.red()), (ink.green(), paper.green()), (ink.blue(), paper.blue())]
-  distance(ink, paper) >= clear_distance
-    and channels.any(((a, b)) => (Int(a) - b).abs() >= clear_channel_gap)
+  // The measures below would say so too, but the prover can't follow their floats.
+  if ink == paper { return false }
+
+  if contrast_ratio(ink, paper) >= clear_contrast { return true }
+  distance(ink, paper) >= clear_distance and not (is_near_black(ink) and is_near_black(paper))
 }
+
+fn is_near_black(color: colors.Color) -> Bool {
+  [color.red(), color.green(), color.blue()].all(channel => channel < least_bright_channel)
+}
+
+// This is WCAG 2's, which runs from 1 for equally light colors to 21 for black and white.
+fn contrast_ratio(a: colors.Color, b: colors.Color) -> F64 {
+  (first, second) = (luminance(a), luminance(b))
+  (max(first, second) + 0.05) / (min(first, second) + 0.05)
+}
+
+fn luminance(color: colors.Color) -> F64 {
+  0.2126 * light(color.red()) + 0.7152 * light(color.green()) + 0.0722 * light(color.blue())
+}
+
+fn light(channel: u8) -> F64 { colors.srgb_to_linear(F64(channel) / 255.0) }
 
 // Returns the paper that was named. With none, it's cream if every ink shows on that, or else the
 // paper on which the faintest ink shows best.
@@ -152,10 +171,13 @@ test "a paper that shows every ink is used as it's named" {
   (ink, paper) = each(
     ("pink", "white"),
     ("#ddd", "white"),
+    ("#dedede", "white"),
+    ("#eaeaea", "white"),
+    ("crimson", "firebrick"),
     ("navy", "black"),
-    ("#140000", "black"),
-    ("black", "#001400"),
-    ("#000014", "black"),
+    ("#000040", "black"),
+    ("black", "#000040"),
+    ("#1a1a1a", "black"),
   )
   var chosen = parse(["teal", ink])
   chosen.choose_paper(paper)
@@ -166,10 +188,14 @@ test "a paper that would hide an ink is refused" {
   (ink, paper) = each(
     ("white", "#fff"),
     ("ivory", "white"),
-    ("#dedede", "white"),
-    ("crimson", "firebrick"),
+    ("#ebebeb", "white"),
     ("#040404", "black"),
     ("black", "#131313"),
+    ("#191919", "black"),
+    ("#140000", "black"),
+    ("black", "#001400"),
+    ("#000014", "black"),
+    ("#00003f", "black"),
   )
   var names: List<Text> = ["teal", "gold", "blue"]
   names.insert(each(0..=3), ink)

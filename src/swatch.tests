@@ -128,9 +128,21 @@ fn expect_all_visible(names: [Text]) {
   expect papers.has(shown.background)
   expect (shown.background == papers[0]) == names.all(name => contrast(name, papers[0]) >= 0.1)
 
-  // The designer may also name the paper that was picked for her.
-  expect picture.parse(first_swatch(motif.parse("0,0 4,1 1,3"), :p1, names, shown.background))
-    == shown
+  // The designer may also name the paper that was picked for her. Only on the darkest can a color
+  // miss her rule for a named paper.
+  drawn = motif.parse("0,0 4,1 1,3")
+  if shown.background == papers[1] and not names.all(name => is_easy_to_see(name, papers[1])) {
+    expect first_swatch(drawn, :p1, names, shown.background) fails palette.Problem.hidden(_, _)
+  } else {
+    expect picture.parse(first_swatch(drawn, :p1, names, shown.background)) == shown
+  }
+}
+
+test "the command may pick a paper that it would refuse by name" {
+  names: List<Text> = ["#ffffff", "#8e8b84", "#2f3fb0", "#000014"]
+  expect hex(palette.parse(names).background()) == papers[1]
+  expect not is_easy_to_see("#000014", papers[1])
+  expect_all_visible(names)
 }
 
 test "every color shows on the paper, even if the colors are those of the papers" {
