@@ -825,3 +825,46 @@ test "the paper isn't one of the colors" with scenarios {
     "navy isn't one of the colors that you listed",
   )
 }
+
+const repeat_on_white = "pennant p6 red gold --paper white --print 1 --size 40 -o out"
+const sheet_path = "out/p6-2-colors-01-sheet.svg"
+
+const repeat_list = """
+  p6 has 1 scheme with 2 colors.
+
+  p6-2-colors-01-repeat.svg
+    sixth turn: red <-> gold
+    lower third turn: no change
+    motif: 40.0 mm long
+    repeat: 87.7 x 151.8 mm, with 6 copies of each color
+
+  """
+
+const old_sheet_list =
+  "{repeat_list}\np6-2-colors-01-sheet.svg\n  from an earlier run: it may not match this repeat\n"
+
+fn with_old_sheet(scene: fn()) {
+  with_tool(() => {
+    write_file("pennant", pennant)
+    earlier = "pennant p6 red gold --paper navy --print 1 --size 40 --sheet 700x500 -o out"
+    expect run_command(earlier).exit_code == 0
+    scene()
+  })
+}
+
+test "an old sheet beside a new repeat is listed, whatever it holds" with scenarios {
+  with_old_sheet(() => {
+    contents: Text = each(saved(sheet_path), "<svg xmlns=\"http://www.w3.org/2000/svg\"/>\n", "")
+    write_file(sheet_path, contents)
+    expect run_command(repeat_on_white) == CommandResult { stdout: old_sheet_list }
+    expect saved(sheet_path) == contents
+  })
+}
+
+test "an old sheet that's replaced isn't called old" with scenarios {
+  with_old_sheet(() => {
+    expected = "{repeat_list}\np6-2-colors-01-sheet.svg\n  sheet: 700.0 x 500.0 mm\n"
+    expect run_command("{repeat_on_white} --sheet 700x500") == CommandResult { stdout: expected }
+    expect picture.parse_print(saved(sheet_path)).background == "#ffffff"
+  })
+}
