@@ -868,3 +868,47 @@ test "an old sheet that's replaced isn't called old" with scenarios {
     expect picture.parse_print(saved(sheet_path)).background == "#ffffff"
   })
 }
+
+type Wanted = swatches | repeat | sheet | sheet_that_fails
+
+test "in any three runs, old sheets are kept, and just a new repeat's is mentioned" with scenarios {
+  run_as_written()
+  set_time_limit(120s)
+
+  // The first run's scheme doesn't matter.
+  requests = [0, each(0, 1), each(0, 1)].map(chosen => (each(Wanted.all), chosen))
+  sheets: List<Text> = ["p1-2-colors-01-sheet.svg", "p1-2-colors-02-sheet.svg"]
+  with_tool(() => {
+    for turn, (wanted, chosen) in requests {
+      printed = "--print {chosen + 1} --size 40"
+      options: Text = match wanted {
+        :swatches => ""
+        :repeat => printed
+        :sheet | :sheet_that_fails => "{printed} --sheet 700x500"
+      }
+
+      // The smaller limit leaves room for the repeat, but not for the sheet.
+      limit = if wanted == :sheet_that_fails { 10_000 } else { 1_000_000 }
+      scenarios.main_host().edit_disk(disk => { disk.max_file_size = limit })
+      before = sheets.map(name => read_file("out/{name}"))
+      background = "#00000{turn}"
+      result = run_command("flag p1 red gold --paper {background} {options} -o out")
+      expect result.exit_code == (if wanted == :sheet_that_fails { 3 } else { 0 })
+      if wanted != :swatches {
+        expect saved("out/p1-2-colors-0{chosen + 1}-repeat.svg").contains(background)
+      }
+
+      said = result.stdout + result.stderr
+      for scheme, name in sheets {
+        is_beside_new_repeat = wanted != :swatches and scheme == chosen
+        if is_beside_new_repeat and wanted == :sheet {
+          expect saved("out/{name}").contains(background) and not said.contains("earlier run")
+        } else {
+          expect read_file("out/{name}") == before[scheme]
+          is_called_old = said.cut_text(name).1 is some(rest) and rest.contains("earlier run")
+          expect is_called_old == (is_beside_new_repeat and before[scheme] is not none)
+        }
+      }
+    }
+  })
+}
