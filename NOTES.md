@@ -24,6 +24,7 @@
 11. What I print is the swatch that I chose, with all my colors, at the size that the command says.
 12. Every file that a run saves has exactly the paper that I named.
 13. Choosing a paper never moves or recolors a copy.
+14. A run that saves a repeat never leaves that scheme's older sheet unmentioned, and never removes it.
 
 ## Other rules
 - A scheme is a way of trading colors. It gets one swatch, and `--first` draws its other pictures
@@ -58,8 +59,9 @@
   the same name, which depends only on the group, the number of colors and the scheme's number. If
   that file is the motif, the save fails instead.
 - The list is printed once every swatch is saved. If a save fails, the earlier swatches stay.
-- `--print` saves a repeat, and then any sheet, by the same rules. A sheet from an earlier run stays
-  unless it's replaced. A refused request saves nothing, not even the folder.
+- `--print` saves a repeat, and then any sheet, by the same rules. A refused request saves nothing,
+  not even the folder.
+- Any file or link with the name of the scheme's sheet counts as an older sheet, but a folder doesn't.
 - `--size` is measured between the motif's corners. The thin line around each copy stays, and is
   scaled with the rest, so the ink is about 1% or 2% longer.
 - A length is written with digits and at most one decimal point, so `1e2`, `+40` and `40mm` are

@@ -82,6 +82,14 @@ and may have decimals.
 - **`--sheet WIDTHxHEIGHT`**, each from 50 to 2000, also saves that much of the paper in one piece,
   with no joins to print as hairlines. It's refused if it wouldn't hold a whole copy of every color.
 
+If you save a repeat without `--sheet`, and the folder already has that scheme's sheet, the sheet is
+left as it is. It may have another paper or size, so the list ends with:
+
+    p6-3-colors-01-sheet.svg
+      from an earlier run: it may not match this repeat
+
+If a new sheet can't be saved over an old one, the error warns you of that too.
+
 ## Symmetric motifs
 
 Upright in the middle of its tile, a heart or a star would give the pattern more moves than its
@@ -132,7 +140,7 @@ changes a color that's too vivid for sRGB, so `color(display-p3 1 0 0)` counts a
 
 Proved of saving:
 - Each swatch, repeat or sheet is saved only after a check that its path doesn't lead to your
-  motif's file.
+  motif's file. The command never removes a file, though a save replaces one of the same name.
 - A run that refuses your colors, paper, motif, scheme number, lengths or sheet has saved nothing, and
   made no folder. Which requests it refuses is only tested.
 
@@ -166,6 +174,9 @@ Only tested, for every group:
 
 Rollers and sheets are tested on generated sizes, against the same model. A roller of exactly half a
 repeat more, and a sheet that only just holds its colors, are tested on examples.
+
+What's said of an old sheet, and that it's left as it was, is tested on every sequence of three runs
+that save swatches, a repeat or a sheet of two schemes, or fail to save the sheet.
 
 Which named papers are accepted is tested on chosen and generated colors, against a separate model
 of the rule above. A paper that the command picks is only tested to be 0.1 from every color in Oklab,

@@ -1,5 +1,6 @@
 import cli
 import colors
+import file_details
 import io
 import system
 import ./coloring { Coloring }
@@ -65,13 +66,26 @@ fn make_folder(folder: Path) {
   io.make_folders(folder) catch e { fail Failure.write_failed(e.unquoted()) }
 }
 
-fn save_svg(path: Path, svg: Str, motif_path: Path) {
-  is_motif = io.is_same_file(path, motif_path) catch e { fail Failure.write_failed(e.unquoted()) }
-  if is_motif {
-    fail Failure.write_failed("{path}: it's the motif, so it wasn't replaced")
+// A link counts as a file. It isn't followed, since it may lead outside the program's limits.
+fn has_file(path: Path) -> Bool {
+  found = file_details.metadata(path, follow: false) catch e {
+    fail Failure.write_failed(e.unquoted())
   }
 
-  io.save(path, svg) catch e { fail Failure.write_failed(e.unquoted()) }
+  found is some(entry) and entry.kind != :folder
+}
+
+// The warning is added to the message if the disk fails.
+fn save_svg(path: Path, svg: Str, motif_path: Path, warning: Str = "") {
+  {
+    if io.is_same_file(path, motif_path) {
+      fail Failure.write_failed("{path}: it's the motif, so it wasn't replaced")
+    }
+
+    io.save(path, svg)
+  } catch io.Error(e) {
+    fail Failure.write_failed("{e.unquoted()}{warning}")
+  }
 }
 
 // Holds a run's schemes and all that they're drawn from. A swatch and its print both get their
@@ -118,7 +132,7 @@ fn Collection.save_swatches(self, folder: Path, motif_path: Path) -> List<Text> 
   entries
 }
 
-// Returns the list's entry for each file.
+// Returns the list's entry for each file, and for an old sheet that's left beside the new repeat.
 fn Collection.save_prints(self, wanted: Order, folder: Path, motif_path: Path) -> List<Text> {
   if wanted.scheme_number > @found.size {
     fail Failure.bad_input("--print is too large, since {@summary()}")
@@ -132,14 +146,17 @@ fn Collection.save_prints(self, wanted: Order, folder: Path, motif_path: Path) -
   }
 
   make_folder(folder)
-  name = @file_name(index, "-repeat")
+  (name, sheet_name) = (@file_name(index, "-repeat"), @file_name(index, "-sheet"))
+  has_old_sheet = has_file("{folder}/{sheet_name}")
   save_svg("{folder}/{name}", layout.draw(layout.repeat_size(), @title(index)), motif_path)
   lines = @move_lines(index) + wording.repeat_lines(layout, wanted.roller)
   var entries: List<Text> = [wording.entry(name, lines)]
   if wanted.sheet is some(size) {
-    sheet_name = @file_name(index, "-sheet")
-    save_svg("{folder}/{sheet_name}", layout.draw(size, @title(index)), motif_path)
+    warning = if has_old_sheet { wording.unreplaced_sheet_warning } else { "" }
+    save_svg("{folder}/{sheet_name}", layout.draw(size, @title(index)), motif_path, warning)
     entries.push(wording.entry(sheet_name, [wording.sheet_line(size)]))
+  } else if has_old_sheet {
+    entries.push(wording.entry(sheet_name, [wording.old_sheet_line]))
   }
 
   entries

@@ -869,6 +869,14 @@ test "an old sheet that's replaced isn't called old" with scenarios {
   })
 }
 
+test "a folder with a sheet's name isn't an old sheet" with scenarios {
+  with_tool(() => {
+    write_file("pennant", pennant)
+    write_file("{sheet_path}/notes.txt", "")
+    expect run_command(repeat_on_white) == CommandResult { stdout: repeat_list }
+  })
+}
+
 type Wanted = swatches | repeat | sheet | sheet_that_fails
 
 test "in any three runs, old sheets are kept, and just a new repeat's is mentioned" with scenarios {

@@ -55,6 +55,13 @@ for kind in repeat sheet; do
   sed 's/#fbf6ea/#141e46/' "prints/p6m-2-colors-01-$kind.svg" | cmp - "night/p6m-2-colors-01-$kind.svg"
 done
 
+# An old sheet is listed even if it's a link to somewhere that the program may not look.
+mkdir linked
+ln -s ../prints/p6m-2-colors-01-sheet.svg linked/
+expect_exit 0 "$PROGRAM" flag p6m red gold --print 1 --size 40 -o linked
+expect_text out 'from an earlier run'
+[ ! -s err ]
+
 # Standard output is a full disk, and then a pipe that nobody reads.
 expect_exit 101 sh -c '"$0" "$@" > /dev/full' "$PROGRAM" flag p1 red gold -o unlisted
 expect_text unlisted/p1-2-colors-03.svg '</svg>'
