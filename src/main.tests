@@ -566,6 +566,25 @@ fn expect_refused(motif_text: Str, arguments: Str, message: Str) {
   })
 }
 
+test "refuses an outline that encloses nothing, even when no scheme exists" with scenarios {
+  points = each("0,0 1,0 0,0 0,1", "0,0 6,2 1,4 0,0 1,4 6,2")
+  arguments = "{each("p6", "p3")} red teal {each("", "--print 1 --size 40")}"
+  expect_refused(points, arguments, "motif.txt: the outline encloses nothing")
+}
+
+test "accepts a figure eight, whose two loops run opposite ways" with scenarios {
+  expected = """
+    p6 has 1 scheme with 2 colors.
+    The motif is symmetric, so it's set askew in its tile.
+
+    p6-2-colors-01.svg
+      sixth turn: red <-> teal
+      lower third turn: no change
+
+    """
+  expect_list("0,0 4,4 4,0 0,4\n", "p6 red teal", expected)
+}
+
 test "refuses a wrong scheme number or length" with scenarios {
   too_large = "--print is too large, since p6 has 2 schemes with 3 colors."
   bad_size = "--size has to be a length from 10 to 500, in millimeters and with no unit"
