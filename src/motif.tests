@@ -1,3 +1,5 @@
+import ./shapes
+
 const triangle: List<Spot> = [vec2(-1.0, -0.5), vec2(1.0, -0.5), vec2(-1.0, 0.5)]
 
 test "any layout, size and position give the same motif" {
@@ -97,4 +99,66 @@ test "any numbers are refused, or give corners of a usable size" (points: List<(
   expect motif.corners.size == points.size
   expect motif.corners.all(corner => corner.is_finite() and corner.max_abs_component() <= 2.0)
   expect motif.corners.any(corner => corner.max_abs_component() >= 0.5)
+}
+
+type FewPlaces = Int where -3 <= it <= 3
+type Place = (Int, Int)
+
+// An outline on a grid has nothing to fill just when it takes each shortest step between two of the
+// grid's places as often one way as the other.
+fn goes_back_over_itself(places: [Place]) -> Bool {
+  var taken = Map<(Place, Place), Int>()
+  for i, (x, y) in places {
+    (next_x, next_y) = places[(i + 1) % places.size]
+    steps = (next_x - x).gcd(next_y - y)
+    for step in 0..steps {
+      (right, down) = ((next_x - x) / steps, (next_y - y) / steps)
+      from = (x + step * right, y + step * down)
+      to = (from.0 + right, from.1 + down)
+      taken.get_or_insert((from, to), 0) += 1
+      taken.get_or_insert((to, from), 0) -= 1
+    }
+  }
+
+  taken.all((_, count) => count == 0)
+}
+
+// Leads from the last place to the first, and also stops halfway along each stretch.
+fn way_back(places: [Place]) -> List<Place> {
+  var back = List<Place>()
+  for i in reverse 1..places.size {
+    (from, to) = (places[i], places[i - 1])
+    back.extend([((from.0 + to.0) / 2, (from.1 + to.1) / 2), to])
+  }
+
+  back
+}
+
+test "an outline is refused just when it has nothing to fill" (
+  drawn: List<(FewPlaces, FewPlaces)>,
+  other: List<(FewPlaces, FewPlaces)>,
+) {
+  path: List<Place> = drawn.map(((x, y)) => (2 * x, 2 * y))
+  extra: List<Place> = other.map(((x, y)) => (2 * x, 2 * y))
+  closed = path + path.first_items(1)
+  places: List<Place> = each(
+    path,
+    path + path,
+    path + way_back(path),
+    closed + way_back(closed),
+    closed + extra + way_back(extra) + way_back(closed),
+    path + extra + way_back(path),
+    closed + path.map(((x, y)) => (-x, y)),  // The two loops' areas cancel.
+  )
+
+  // Tenths and turns both leave rounding errors.
+  corners = places.map(((x, y)) => vec2(F64(x + 70) / 10.0, F64(y) / 10.0))
+  refusal: Text = {
+    _ = parse(shapes.text(shapes.turned(corners, each(0.0, 33.3, 90.0))))
+    ""
+  } catch e {
+    e.message()
+  }
+
+  expect refusal.is_empty() == not goes_back_over_itself(places)
 }
