@@ -42,7 +42,8 @@
   a heart that's 2% lopsided, and an outline that crosses itself and hides its lopsided lines.
 - Turns are clockwise. Words such as "left" and "lower" place a mirror or a turn's center on the
   first copy's tile.
-- A motif needs three points that aren't on one line. Its outline may cross itself.
+- A motif needs three points that aren't on one line, and an outline that encloses something. The
+  outline may cross itself. It's filled wherever it winds around a spot, in either direction.
 - Numbers are paired as in SVG, however they're separated. So `1,200` is two numbers.
 - A minus sign can stand in for a comma, as in `4-1`. A second decimal point can't, since `4.5.3` may
   be a slip for `4.5,3`.

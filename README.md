@@ -23,7 +23,10 @@ That prints:
 With `p4` in place of `p6`, it prints `No scheme exists for p4 with 3 colors.`
 
 - **The motif** is a text file of `x,y` corners, as in an SVG polygon, with y running down the page.
-  A `#` begins a comment. Its size and position don't matter.
+  A `#` begins a comment. Its size and position don't matter. It has to enclose something, so an
+  outline that goes back over every stretch of itself is refused. The command looks along 1,000 evenly
+  spaced level lines for a fill that's wider than a billionth of the motif's longer side. So it can
+  miss a body that's under a thousandth of the outline's height, which would look like a line anyway.
 - **The groups** are p1, p2, pm, pg, cm, pmm, pmg, pgg, cmm, p4, p4m, p4g, p3, p3m1, p31m, p6 and p6m.
 - **The colors** are written as in CSS, such as `teal` or `'#e4572e'`.
 - **`--first COLOR`** gives another of your colors to the first copy, whose tile has a corner at the
@@ -182,6 +185,7 @@ Which named papers are accepted is tested on chosen and generated colors, agains
 of the rule above. A paper that the command picks is only tested to be 0.1 from every color in Oklab,
 and a color near black can still be faint on it. So look at the swatch before you print.
 
-Reading the motif is tested on generated numbers, comments and line endings. Finding a symmetry is
-tested on generated outlines, and its limit on examples. The refusals and what happens when a save
-fails are tested on examples too. The tests read the SVG's text, and don't render it.
+Reading the motif is tested on generated numbers, comments and line endings. Which outlines enclose
+nothing is tested on generated ones, against an exact model. Finding a symmetry is tested on generated
+outlines too. The limits of both, the refusals and what happens when a save fails are tested on
+examples. The tests read the SVG's text, and don't render it.

@@ -68,7 +68,10 @@ test "squares and slivers fit in every group" {
 }
 
 test "any symmetric motif is set askew in its tile" (group: Group, rosette: Rosette) {
-  drawn = motif.parse(shapes.text(rosette.corners())) catch :too_few_points | :flat { return }
+  drawn = motif.parse(shapes.text(rosette.corners())) catch :too_few_points | :flat | :empty {
+    return
+  }
+
   expect drawn.is_symmetric
   expect_fit(drawn, group)
 }

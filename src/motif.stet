@@ -6,7 +6,7 @@ import ./symmetry
 // The corners are centered on the origin, and scaled so that the longer side runs from -1 to 1.
 pub type Motif { pub readonly corners: List<Spot>, pub readonly is_symmetric: Bool }
 
-pub type Problem = not_a_number(line: Size, word: Text) | missing_y | too_few_points | flat
+pub type Problem = not_a_number(line: Size, word: Text) | missing_y | too_few_points | flat | empty
 
 pub fn Problem.message(self) -> Text {
   match self {
@@ -14,6 +14,7 @@ pub fn Problem.message(self) -> Text {
     :missing_y => "the last point has an x but no y"
     :too_few_points => "a motif needs at least three points"
     :flat => "the points are all on one line"
+    :empty => "the outline encloses nothing"
   }
 }
 
@@ -28,6 +29,7 @@ pub fn parse(text: Str) -> Motif {
   points = List.filled_by(numbers.size / 2, i => vec2(numbers[2 * i], numbers[2 * i + 1]))
   corners = normalized(points) else fail Problem.flat
   if is_flat(corners) { fail Problem.flat }
+  if not encloses_something(corners) { fail Problem.empty }
   Motif { corners, is_symmetric: symmetry.is_symmetric(corners) }
 }
 
@@ -85,4 +87,42 @@ fn is_flat(corners: [Spot]) -> Bool {
   first = corners[0]
   farthest = corners.max_by(corner => (corner - first).length()) else panic("there are no corners")
   corners.all(corner => (farthest - first).cross(corner - first).abs() < 1e-9)
+}
+
+const level_lines = 1000
+
+// This is a billionth of the longer side, which covers the rounding of decimal points.
+const least_fill = 2e-9
+
+// Looks for some fill along level lines. They're set off by an irrational share of their spacing,
+// so that none runs along an edge, where a rounding error could pass for a wide fill.
+fn encloses_something(corners: [Spot]) -> Bool {
+  (low, high) = paper.bounds(corners)
+  spacing = (high.y - low.y) / F64(level_lines)
+  for line in 0..level_lines {
+    if has_fill_at(corners, low.y + (F64(line) + 0.5.sqrt()) * spacing) { return true }
+  }
+
+  false
+}
+
+// SVG fills a spot unless the outline passes to its left as often upward as downward. So a level
+// line has no fill just when those two kinds of crossing pair off.
+fn has_fill_at(corners: [Spot], y: F64) -> Bool {
+  var downward = List<F64>(), upward = List<F64>()
+  for i, from in corners {
+    to = corners[(i + 1) % corners.size]
+    if (from.y <= y) == (to.y <= y) { continue }
+
+    x = from.x + (to.x - from.x) * (y - from.y) / (to.y - from.y)
+    if from.y < to.y { downward.push(x) } else { upward.push(x) }
+  }
+
+  downward.sort()
+  upward.sort()
+  for i, x in downward {
+    if (x - upward[i]).abs() > least_fill { return true }
+  }
+
+  false
 }

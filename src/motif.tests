@@ -93,6 +93,19 @@ expect parse("0,0 é-1 1,3") fails :not_a_number(1, "é-1")
 expect parse("0,0 4.5.3 1,3") fails :not_a_number(1, "4.5.3")  // This may be a slip for 4.5,3.
 expect parse("5,5 5,5 5,5") fails :flat
 expect parse("0.1,0.3 0.2,0.6 0.7,2.1") fails :flat
+expect parse("0,0 3,1 0,0 0,2 0,0 0.9,0.3") fails :empty
+
+test "a little fill is enough, down to the limit" {
+  (points, is_accepted) = each(
+    ("0,0 4,0 0,2 0,0 -9,-9", true),         // It has a whisker.
+    ("0,0 4,0 0,2 0,0 4,0 0,2", true),       // It's traced twice.
+    ("0,0 9,0 0,1.01 0,1000 0,1.01", true),  // Its body is a thousandth of its height.
+    ("0,0 9,0 0,0.5 0,1000 0,0.5", false),
+    ("0,0 1,0 0,0 0,1 1.1e-9,0", true),  // The way back misses by a billionth.
+    ("0,0 1,0 0,0 0,1 0.9e-9,0", false),
+  )
+  if is_accepted { _ = parse(points) } else { expect parse(points) fails :empty }
+}
 
 test "any numbers are refused, or give corners of a usable size" (points: List<(F64, F64)>) {
   motif = parse(points.map(((x, y)) => "{x},{y}").join(" ")) catch _ { return }

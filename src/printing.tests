@@ -152,7 +152,7 @@ test "any polygon's repeat is its swatch, at the size that was asked for" (
   tenths: Tenths,
 ) {
   polygon = points.map(((x, y)) => vec2(F64(x), F64(y)))
-  drawn = motif.parse(shapes.text(polygon)) catch :too_few_points | :flat { return }
+  drawn = motif.parse(shapes.text(polygon)) catch :too_few_points | :flat | :empty { return }
   all = choices(group, if group == :p3 { 3 } else { 2 }, 0)
   expect_scaled_swatch(drawn, all[pick % all.size], F64(tenths) / 10.0)
 }

@@ -272,7 +272,7 @@ test "the swatch shows the designer's polygon, undistorted and inside its tile" 
 
 test "the swatch shows any polygon that way" (group: Group, points: List<(i8, i8)>) {
   polygon = points.map(((x, y)) => vec2(F64(x), F64(y)))
-  drawn = motif.parse(shapes.text(polygon)) catch :too_few_points | :flat { return }
+  drawn = motif.parse(shapes.text(polygon)) catch :too_few_points | :flat | :empty { return }
   expect_motif_shown(polygon, drawn, group)
 }
 
@@ -301,7 +301,10 @@ fn is_nearly_round(corners: [Spot]) -> Bool {
 }
 
 test "no symmetric motif adds a move to its group" (rosette: Rosette, group: Group) {
-  drawn = motif.parse(shapes.text(rosette.corners())) catch :too_few_points | :flat { return }
+  drawn = motif.parse(shapes.text(rosette.corners())) catch :too_few_points | :flat | :empty {
+    return
+  }
+
   shown = first_picture(drawn, group)
   expect extra_moves.find(shown, extra_moves.slides(shown), 4.0) is none
   if is_nearly_round(rosette.corners()) { return }

@@ -21,7 +21,7 @@ test "any outline with a mirror or a turn is symmetric, however it's listed" (
 
   if is_backward { corners.reverse() }
   listed = List.filled_by(corners.size, i => corners[(i + Int(start)) % corners.size])
-  drawn = motif.parse(shapes.text(listed)) catch :too_few_points | :flat { return }
+  drawn = motif.parse(shapes.text(listed)) catch :too_few_points | :flat | :empty { return }
   expect drawn.is_symmetric
 }
 

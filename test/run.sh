@@ -41,6 +41,12 @@ expect_exit 0 "$PROGRAM" flower p3 red gold teal -o flowers
 expect_text flowers/p3-3-colors-04.svg '</svg>'
 expect_text out 'The motif is symmetric'
 
+# An outline is only found to be empty once all of it has been searched.
+awk '{ print; seen[NR] = $0 } END { for (i = NR; i > 0; i--) print seen[i] }' flower > retraced
+expect_exit 2 "$PROGRAM" retraced p3 red gold teal -o nothing
+expect_text err 'encloses nothing'
+[ ! -e nothing ]
+
 # The smallest motif on the largest sheet has the most copies.
 expect_exit 0 "$PROGRAM" flower p3 red gold teal --print 4 --size 10 --sheet 2000x2000 -o flowers
 expect_text flowers/p3-3-colors-04-sheet.svg 'width="2000mm" height="2000mm"'
