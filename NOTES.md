@@ -17,7 +17,8 @@
 6. Every copy is my motif, undistorted, and none is missing or lies on another.
 7. A swatch and its key show the scheme that's printed under its file name, and a move's name says
    what the move does and where.
-8. The paper has the group that I asked for and no more, but for the two limits in README.md.
+8. The paper has the group that I asked for and no more, but for the two things that README.md says
+   can't be helped.
 9. Repeats laid edge to edge, across and down, make the endless paper without a seam: every copy is
    whole, and has the color that its scheme gives it.
 10. No narrower or shorter repeat would do that.
@@ -39,7 +40,8 @@
   when no scheme exists.
 - A motif that's so thin that it looks like a line counts as symmetric.
 - A motif that only looks symmetric isn't set askew, so two of its papers can look alike. Examples are
-  a heart that's 2% lopsided, and an outline that crosses itself and hides its lopsided lines.
+  a heart that's 2% lopsided, the traced Z in README.md, and an outline that crosses itself and hides
+  its lopsided lines.
 - Turns are clockwise. Words such as "left" and "lower" place a mirror or a turn's center on the
   first copy's tile.
 - A motif needs three points that aren't on one line, and an outline that encloses something. The

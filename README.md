@@ -101,9 +101,22 @@ its length, leans by 5° to 19° from how it would stand, and moves off its tile
 depends only on the motif and the group, and the key shows it.
 
 A motif is symmetric if a mirror through its middle, or a turn of 120° to 180° about it, lays every
-point of its outline within 1.2% of its longer side from the outline. Angles are tried every quarter
-of a degree, on a grid of a thousandth of that side, so the limit is good to about 0.2% either way.
-It doesn't matter how the corners are listed. Lines that the fill hides count as outline.
+point of its outline within about 1.2% of its longer side from the outline. That limit is rough, since
+angles are tried every quarter of a degree, on a grid of a thousandth of that side. It doesn't matter
+how the corners are listed. Lines that the fill hides count as outline.
+
+The middle is the Steiner point of a rubber band around the motif. That's the average of the band's
+corners, each weighted by the angle through which the band turns there. It isn't the middle of the
+motif's box, or its center of area. An exact mirror or turn always leaves it in place, but a traced
+motif's best one can lie a little way off.
+
+**A motif is always set askew if it's within 0.25%,** wherever its mirror or turn lies. That is, a
+mirror or a turn of 120° to 180° leaves no point of the outline, or of the moved outline, more than
+0.25% of the longer side from the other. Beyond that, it depends on the middle. This Z is within
+0.74% of a half turn about the middle of its box, but isn't set askew, so two of its papers can look
+alike:
+
+    -1,-1 299,0 300,51 101,250 301,250 301,299 0,301 1,250 200,50 1,49
 
 Two things can't be helped:
 - In p1, a motif that has a half turn keeps it.
@@ -165,7 +178,7 @@ Only tested, for every group:
   or a Z, every mirror, glide, turn or slide that isn't the group's misses by 4 pixels or more, on
   some copy within 170 pixels of the first. p1's half turn is the exception.
 - With round and generated symmetric motifs, every extra slide misses by 4 pixels too. But for the
-  two limits above, the generated ones' other extra moves miss by at least 1.
+  two things that can't be helped, the generated ones' other extra moves miss by at least 1.
 - No swatch of the heart or the six-pointed star is another slid sideways and renamed.
 - With a flag, for every scheme and first color, the repeat's SVG has the copies and colors of a
   slow model of the endless paper. Its cut copies continue at the opposite edge, no shorter slide
@@ -187,5 +200,6 @@ and a color near black can still be faint on it. So look at the swatch before yo
 
 Reading the motif is tested on generated numbers, comments and line endings. Which outlines enclose
 nothing is tested on generated ones, against an exact model. Finding a symmetry is tested on generated
-outlines too. The limits of both, the refusals and what happens when a save fails are tested on
+outlines too, both exact and up to 0.25% off. That limit is worked out by hand in src/symmetry.stet,
+and isn't proved. The other limits, the refusals and what happens when a save fails are tested on
 examples. The tests read the SVG's text, and don't render it.

@@ -8,6 +8,11 @@ const cells_per_side = 1000
 
 // A dot may land this many cells from the outline. That's a little over a hundredth of the longer
 // side, because a traced outline's best mirror or turn isn't quite at its middle.
+//
+// README.md promises to find any mirror or turn that misses by 2.5 cells, wherever it lies. Such a
+// move shifts the Steiner point by at most 4 / pi times its miss, so the same move about the middle
+// misses by 5.7. At worst, the nearest angle adds 2.1 to that, finding the middle from the dots
+// 1.8, and rounding to dots and cells 2.0, which comes to 11.6.
 const allowed_miss = 12
 
 const steps_per_degree = 4

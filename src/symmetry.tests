@@ -25,6 +25,30 @@ test "any outline with a mirror or a turn is symmetric, however it's listed" (
   expect drawn.is_symmetric
 }
 
+// Moving each corner by an eighth of a percent spoils a mirror or a turn by a quarter at most, and
+// can take the middle off it.
+test "any outline within a quarter of a percent of a mirror or a turn is symmetric" (
+  rosette: Rosette,
+  slips: [u8; 7],
+) {
+  exact = motif.parse(shapes.text(rosette.corners())) catch :too_few_points | :flat | :empty {
+    return
+  }
+
+  slip = 2.0 * 0.00124  // The longer side is 2, and may shrink a little.
+  expect is_symmetric(List.filled_by(exact.corners.size, i => {
+    exact.corners[i] + paper.direction(F64(slips[i % slips.size]) * 360.0 / 256.0).scale(slip)
+  }))
+}
+
+test "a half turn that's off the middle may be missed, though it's within a hundredth" {
+  // This Z misses by 0.74% about the middle of its box, but by 1.17% about its Steiner point.
+  expect not is_symmetric_text("-1,-1 299,0 300,51 101,250 301,250 301,299 0,301 1,250 200,50 1,49")
+
+  // With a third of those slips, it's within the limit that always holds.
+  expect is_symmetric_text("-1,-1 899,0 900,151 301,750 901,750 901,899 0,901 1,750 600,150 1,149")
+}
+
 test "a saw blade has a turn, whatever its number of teeth" {
   tooth = [vec2(1.0, 0.0), vec2(0.5, 0.0), vec2(0.6, 0.1)]
   expect is_symmetric(shapes.ring(tooth, each(2, 3, 5, 7, 11, 13, 23)))
