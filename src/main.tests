@@ -414,6 +414,13 @@ test "fails if it can't save the swatches" with scenarios {
   })
 }
 
+test "says in one line that a folder before .. can't be found" with scenarios {
+  with_tool(() => {
+    expect run_command("flag p1 red gold -o a/../b")
+      == CommandResult { exit_code: 3, stderr: "trade-places: a/../b: the folder can't be found\n" }
+  })
+}
+
 const fin = "0,0 10,0 3,4\n"
 const pennant = "0,0 6,2 1,4 1,9 0,9\n"
 
