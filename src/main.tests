@@ -421,6 +421,40 @@ test "says in one line that a folder before .. can't be found" with scenarios {
   })
 }
 
+test "any folder is made where its path leads, unless a .. follows one that's missing"
+    with scenarios {
+  run_as_written()
+  set_time_limit(120s)
+
+  steps = List.filled_by(each(1..=4), _ => each("in", "new", "..", "."))
+  path = "in/in/in/in/{steps.join("/")}{each("", "/")}"
+
+  // Only folders that are named `in` all the way down exist.
+  var reached: List<Str> = ["in", "in", "in", "in"], is_lost = false, names_since_up = 0
+  for step in steps {
+    if step == ".." {
+      is_lost = is_lost or reached.has("new")
+      _ = reached.pop()
+      names_since_up = 0
+    } else if step != "." {
+      reached.push(step)
+      names_since_up += 1
+    }
+  }
+
+  with_tool(() => {
+    write_file("{"in/".repeat(8)}notes.txt", "")
+    result = run_command("flag p6 red gold -o {path}")
+    expect (read_file((reached + ["p6-2-colors-01.svg"]).join("/")) is none) == is_lost
+    expect result.exit_code == (if is_lost { 3 } else { 0 })
+    if is_lost {
+      // README.md says why a longer way down still gets the other message.
+      reason = if names_since_up <= 1 { "the folder can't be found" } else { "access is denied" }
+      expect result.stdout == "" and result.stderr.ends_with(": {reason}\n")
+    }
+  })
+}
+
 const fin = "0,0 10,0 3,4\n"
 const pennant = "0,0 6,2 1,4 1,9 0,9\n"
 
