@@ -5,6 +5,9 @@
   owner asked. So `white '#8e8b84' '#2f3fb0' '#000014'` gets `#161a26`, which would be refused by
   name, and on which the last color is faint. It takes a color near black, and others that spoil the
   four lighter papers. The alternative is to pick by the new rule, which would change those swatches.
+- **Is "access is denied" good enough for `-o a/../b/c` with no `a`?** `a/../b` says that the folder
+  can't be found. To say so of a longer path, the command would have to look above its folder, and the
+  owner allows it no more access. So README.md explains the message.
 
 ## Rules that must always hold
 1. A copy gets the same color whichever sequence of moves reaches it.

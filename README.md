@@ -47,6 +47,11 @@ It exits with 0 even if no scheme exists, with 2 for wrong input, and with 3 if 
 standard output can't be written, it exits with 101, except that a pipe whose reader has gone ends it
 quietly, which a shell shows as 141. The files are saved by then.
 
+The folder for `-o` is made if it's missing, but not one that `..` follows. So with no `a`,
+`-o a/../b` exits with 3, and says that the folder can't be found. A path that goes on from there, such
+as `a/../b/c` or `a/../b/.`, prints "Limits: denied" and "access is denied" for the same mistake. The
+command may only look inside your folder, and from there it can't tell whether `a` or `b` is missing.
+
 ## From swatch to printer
 
 Choose a swatch, and run the same command again, with the same colors in the same order and any

@@ -63,7 +63,28 @@ fn first_color(options: Options, inks: Palette) -> Color {
 }
 
 fn make_folder(folder: Path) {
-  io.make_folders(folder) catch e { fail Failure.write_failed(e.unquoted()) }
+  {
+    // If a/../b has no `a`, io.make_folders looks at a/.., which the limits deny. Making b alone
+    // looks no higher. Any other failure is left for io.make_folders to report.
+    if ends_one_below_dot_dot(folder.display()) {
+      file_details.make_folder(folder, 0o777, durable: false) catch e {
+        if e.reason is :missing { fail e }
+      }
+    }
+
+    io.make_folders(folder)
+  } catch e {
+    if e.reason is :missing {
+      fail Failure.write_failed("{folder}: the folder can't be found")
+    }
+
+    fail Failure.write_failed(e.unquoted())
+  }
+}
+
+// A final `.` counts as a name, since b/. can't be made without first making b.
+fn ends_one_below_dot_dot(path: Str) -> Bool {
+  path.split('/').filter(name => not name.is_empty()).last_items(2) is ["..", _]
 }
 
 // A link counts as a file. It isn't followed, since it may lead outside the program's limits.
@@ -169,9 +190,11 @@ fn run(options: Options) {
   }
 
   // A request that's refused leaves nothing behind.
-  claim if fails Failure.bad_input(_) { io.make_folders never called and io.save never called }
+  claim if fails Failure.bad_input(_) {
+    io.make_folders never called and file_details.make_folder never called and io.save never called
+  }
 
-  claim never uses files except [files.read, io.make_folders, io.save]
+  claim never uses files except [files.read, io.make_folders, file_details.make_folder, io.save]
 
   inks = read_palette(options) catch e { fail Failure.bad_input(e.message()) }
   first = first_color(options, inks) catch e { fail Failure.bad_input(e.message()) }

@@ -449,7 +449,8 @@ test "any folder is made where its path leads, unless a .. follows one that's mi
     expect result.exit_code == (if is_lost { 3 } else { 0 })
     if is_lost {
       // README.md says why a longer way down still gets the other message.
-      reason = if names_since_up <= 1 { "the folder can't be found" } else { "access is denied" }
+      is_short = names_since_up == 0 or (names_since_up == 1 and not path.ends_with("/."))
+      reason = if is_short { "the folder can't be found" } else { "access is denied" }
       expect result.stdout == "" and result.stderr.ends_with(": {reason}\n")
     }
   })

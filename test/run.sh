@@ -80,6 +80,12 @@ os.execv(sys.argv[1], sys.argv[1:])
 ' "$PROGRAM" flag p1 red gold -o unread
 expect_text unread/p1-2-colors-03.svg '</svg>'
 
+# The runtime adds no line of its own about its limits.
+expect_exit 3 "$PROGRAM" flag p1 red gold -o a/../b
+[ "$(cat err)" = "trade-places: a/../b: the folder can't be found" ]
+[ ! -e a ]
+[ ! -e b ]
+
 expect_exit 2 "$PROGRAM" flag p5 red gold -o swatches
 expect_text err 'p4g'
 
