@@ -54,6 +54,8 @@
   be a slip for `4.5,3`.
 - Colors have to be opaque and different from each other, however they're spelled. They may be
   close to each other, for tone on tone, but each must still stand out from the paper.
+- A color or a paper that's too vivid for sRGB is accepted without a word, and its red, green and blue
+  are each clamped to sRGB's range. So `color(display-p3 1 0 0)` is `#ff0000`, for every rule here.
 - Without `--paper`, the paper is cream. If one of the colors is less than 0.1 from cream in Oklab,
   it's whichever of five papers is farthest from the nearest color.
 - A named paper is refused if it isn't an opaque color, or if one of the colors doesn't stand out from

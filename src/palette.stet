@@ -203,6 +203,15 @@ test "a paper that would hide an ink is refused" {
   expect chosen.choose_paper(paper) fails Problem.hidden(_, _)
 }
 
+test "a color that's too vivid for sRGB is clamped, as an ink or as a paper" {
+  (vivid, clamped) = each(("color(display-p3 1 0 0)", "#ff0000"), ("oklch(0.9 0.3 140)", "#4bff00"))
+  expect parse([vivid, "navy"]).inks[0].value == colors.parse(clamped)
+
+  var chosen = parse(["white", "navy"])
+  chosen.choose_paper(vivid)
+  expect chosen.background() == colors.parse(clamped)
+}
+
 expect parse(["teal", "#e4572e", "rgb(1 2 3)"]).count() == 3
 expect parse(["red"]) fails :wrong_count(1)
 expect parse(["red", "blue", "gold", "teal", "pink"]) fails :wrong_count(5)
