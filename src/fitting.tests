@@ -1,5 +1,5 @@
 import ./groups { Group }
-import ./shapes { Rosette, Shape }
+import ./testing/shapes { Rosette, Shape }
 
 fn expect_fit(drawn: Motif, group: Group) {
   pattern = group.pattern()

@@ -2,7 +2,7 @@ import math { tau }
 import vectors { vec2 }
 import ./motion { stay }
 import ./paper { Paper, Spot, Transform }
-import ./picture { are_close }
+import ./testing/picture { are_close }
 
 fn effect(pattern: Pattern, sequence: [Size]) -> Motion {
   var total = stay

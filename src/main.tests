@@ -3,8 +3,8 @@ import vectors { vec2 }
 import server/scenarios { CommandResult, read_file, run_command, write_file }
 import ./motion
 import ./paper { Paper }
-import ./picture
-import ./shapes { Shape }
+import ./testing/picture
+import ./testing/shapes { Shape }
 
 fn with_tool(scene: fn()) {
   scenarios.run(main, autostart: false, files: [("flag", "0,0 4,1 1,3\n")], scene)

@@ -1,4 +1,4 @@
-import ./shapes
+import ./testing/shapes
 
 const triangle: List<Spot> = [vec2(-1.0, -0.5), vec2(1.0, -0.5), vec2(-1.0, 0.5)]
 

@@ -1,11 +1,11 @@
 // These tests read the finished prints back, and judge them only by what's drawn.
 import ./groups { Group }
 import ./motif
-import ./picture { Drawn, Print, are_alike }
 import ./schemes { Scheme }
-import ./shapes { Shape }
 import ./swatch
 import ./trades
+import ./testing/picture { Drawn, Print, are_alike }
+import ./testing/shapes { Shape }
 
 const fills: List<Text> = ["#d1495b", "#edae49", "#ffffff", "#00065e"]
 const flag = "0,0 6,2 1,4 1,9 0,9"

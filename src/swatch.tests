@@ -1,12 +1,12 @@
 // These tests read the finished pictures back, and judge them only by what's drawn.
 import vectors { vec3 }
-import ./extra_moves { flips, turns, turns_but_the_half_turn }
 import ./groups { Group }
 import ./motif
 import ./paper { Spot }
-import ./picture { Picture, are_alike, are_close, is_one_to_one }
 import ./schemes
-import ./shapes { Rosette, Shape }
+import ./testing/extra_moves { flips, turns, turns_but_the_half_turn }
+import ./testing/picture { Picture, are_alike, are_close, is_one_to_one }
+import ./testing/shapes { Rosette, Shape }
 
 const inks: List<Text> = ["#d1495b", "#edae49", "#00798c", "#00065e"]
 

@@ -1,5 +1,5 @@
 import ./motif
-import ./shapes { Rosette, Shape }
+import ./testing/shapes { Rosette, Shape }
 
 fn is_symmetric_text(points: Str) -> Bool { motif.parse(points).is_symmetric }
 

@@ -1,7 +1,7 @@
 // Symmetric motifs for the tests.
 import vectors { vec2 }
-import ./motif { Motif }
-import ./paper { Spot }
+import ../motif { Motif }
+import ../paper { Spot }
 
 // These are the shapes that the designer named.
 pub table Shape | points: Text                                         | has_half_turn: Bool {

@@ -1,6 +1,6 @@
 // Reads a finished SVG back, so that tests can judge it only by what's drawn.
 import vectors { vec2 }
-import ./paper { Spot, Transform }
+import ../paper { Spot, Transform }
 
 // One copy of the motif.
 pub data Drawn { transform: Transform, fill: Text, stroke: Text }
