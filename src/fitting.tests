@@ -1,5 +1,5 @@
 import ./groups { Group }
-import ./testing/shapes { Rosette, Shape }
+import ./testing/shapes { Rosette, Shape, wedge }
 
 fn expect_fit(drawn: Motif, group: Group) {
   pattern = group.pattern()
@@ -110,7 +110,7 @@ test "in a triangle, the motif is turned to make it larger" {
 
 test "in a tile that isn't square, the motif is as large whichever way up it's drawn" {
   pattern = each(Group.p4m, :p4g, :p3, :p3m1, :p31m, :p6, :p6m).pattern()
-  upright = place(motif.parse("0,0 4,1 1,3"), pattern)
+  upright = place(motif.parse(wedge), pattern)
   on_its_side = place(motif.parse("0,0 -1,4 -3,1"), pattern)
   expect (spread(upright) - spread(on_its_side)).abs() < 1e-4
 }

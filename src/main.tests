@@ -3,18 +3,11 @@ import vectors { vec2 }
 import server/scenarios { CommandResult, read_file, run_command, write_file }
 import ./motion
 import ./paper { Paper }
+import ./testing/command {
+  expect_list, expect_refused, failed_save, listed_files, refusal, run_tool, saved, with_motif,
+}
 import ./testing/picture
-import ./testing/shapes { Shape }
-
-fn with_tool(scene: fn()) {
-  scenarios.run(main, autostart: false, files: [("flag", "0,0 4,1 1,3\n")], scene)
-}
-
-fn saved(path: Str) -> Text { read_file(path) else panic("{path} wasn't saved") }
-
-fn refusal(message: Str) -> CommandResult {
-  CommandResult { exit_code: 2, stderr: "trade-places: {message}\n" }
-}
+import ./testing/shapes { Shape, fin, flag, wedge }
 
 test "saves a swatch for each scheme, and lists how it trades the colors" with scenarios {
   expected = """
@@ -29,8 +22,8 @@ test "saves a swatch for each scheme, and lists how it trades the colors" with s
       lower third turn: red -> teal -> gold -> red
 
     """
-  with_tool(() => {
-    expect run_command("flag p6 red gold teal -o new/out") == CommandResult { stdout: expected }
+  with_motif(wedge, () => {
+    expect run_tool("p6 red gold teal", "new/out") == CommandResult { stdout: expected }
     for number in 1..=2 {
       svg = saved("new/out/p6-3-colors-0{number}.svg")
       expect svg.contains("<title>p6 in 3 colors, scheme {number} of 2</title>")
@@ -71,9 +64,8 @@ test "each saved swatch and its key show the scheme that's printed under its nam
   first = each(0..count)
   pattern = group.pattern()
   sheet = Paper(pattern)
-  with_tool(() => {
-    result =
-      run_command("flag {group.name} {names[..count].join(" ")} -o out --first {names[first]}")
+  with_motif(wedge, () => {
+    result = run_tool("{group.name} {names[..count].join(" ")} --first {names[first]}")
     expect result.exit_code == 0 and result.stderr == ""
 
     sections = result.stdout.split_text("\n\n")[1..].map(section => section.lines())
@@ -106,9 +98,8 @@ test "each saved swatch and its key show the scheme that's printed under its nam
 }
 
 test "a saved swatch shows the polygon in the motif's file" with scenarios {
-  with_tool(() => {
-    write_file("arrow", "# An arrow\n0,1 5,1 5,0\n8,2  # its tip\n5,4 0,2.5\n")
-    expect run_command("arrow pg red gold -o out").exit_code == 0
+  with_motif("# An arrow\n0,1 5,1 5,0\n8,2  # its tip\n5,4 0,2.5\n", () => {
+    expect run_tool("pg red gold").exit_code == 0
 
     arrow = [(0.0, 1.0), (5.0, 1.0), (5.0, 0.0), (8.0, 2.0), (5.0, 4.0), (0.0, 2.5)]
     shown = picture.parse(saved("out/pg-2-colors-01.svg"))
@@ -118,20 +109,12 @@ test "a saved swatch shows the polygon in the motif's file" with scenarios {
 
 test "a heart in pm gives seven different papers" with scenarios {
   run_as_written()
-  with_tool(() => {
-    write_file("heart.txt", Shape.heart.points)
-    expect run_command("heart.txt pm red teal -o out").exit_code == 0
+  with_motif(Shape.heart.points, () => {
+    expect run_tool("pm red teal").exit_code == 0
 
     papers = List.filled_by(7, i => picture.parse(saved("out/pm-2-colors-0{i + 1}.svg")))
     firsts = papers.map(shown => papers.find_where(other => shown.repeats(other)))
     expect firsts == [0, 1, 2, 3, 4, 5, 6]
-  })
-}
-
-fn expect_list(motif_text: Str, arguments: Str, expected: Str) {
-  with_tool(() => {
-    write_file("motif.txt", motif_text)
-    expect run_command("motif.txt {arguments} -o out") == CommandResult { stdout: expected }
   })
 }
 
@@ -176,7 +159,7 @@ test "says that a heart is set askew, and lists its schemes as usual" with scena
       slide down: red <-> teal
 
     """
-  expect_list(Shape.heart.points, "pm red teal", expected)
+  with_motif(Shape.heart.points, () => expect_list("pm red teal", expected))
 }
 
 test "a tree that lies on its side is symmetric" with scenarios {
@@ -197,7 +180,10 @@ test "a tree that lies on its side is symmetric" with scenarios {
       slide down and right: green <-> gold
 
     """
-  expect_list("0,0 4,3 4,1 8,4 8,1 10,1 10,-1 8,-1 8,-4 4,-1 4,-3\n", "p1 green gold", expected)
+  with_motif(
+    "0,0 4,3 4,1 8,4 8,1 10,1 10,-1 8,-1 8,-4 4,-1 4,-3\n",
+    () => expect_list("p1 green gold", expected),
+  )
 }
 
 test "a Z is symmetric, though it has no mirror" with scenarios {
@@ -218,7 +204,7 @@ test "a Z is symmetric, though it has no mirror" with scenarios {
       lower quarter turn: red <-> teal
 
     """
-  expect_list("0,0 2,0 2,2 3,2 3,3 1,3 1,1 0,1\n", "p4 red teal", expected)
+  with_motif(Shape.zed.points, () => expect_list("p4 red teal", expected))
 }
 
 test "a heart that's traced with a small slip is symmetric" with scenarios {
@@ -235,7 +221,10 @@ test "a heart that's traced with a small slip is symmetric" with scenarios {
       lower third turn: red -> teal -> gold -> red
 
     """
-  expect_list("4,-3 2.02,-4 0,-2 -2,-4 -4,-3 -4,-1 -3,0 0,3 4,-1\n", "p6 red gold teal", expected)
+  with_motif(
+    "4,-3 2.02,-4 0,-2 -2,-4 -4,-3 -4,-1 -3,0 0,3 4,-1\n",
+    () => expect_list("p6 red gold teal", expected),
+  )
 }
 
 test "a kite whose mirror is a diagonal is symmetric" with scenarios {
@@ -256,11 +245,14 @@ test "a kite whose mirror is a diagonal is symmetric" with scenarios {
       diagonal mirror: red <-> teal
 
     """
-  expect_list("0,0 3,1 7,7 1,3\n", "p4g red teal", expected)
+  with_motif("0,0 3,1 7,7 1,3\n", () => expect_list("p4g red teal", expected))
 }
 
 test "with no scheme, nothing is said of a symmetric motif" with scenarios {
-  expect_list(Shape.heart.points, "p3 red teal", "No scheme exists for p3 with 2 colors.\n")
+  with_motif(
+    Shape.heart.points,
+    () => expect_list("p3 red teal", "No scheme exists for p3 with 2 colors.\n"),
+  )
 }
 
 test "nothing is said of a motif that isn't symmetric" with scenarios {
@@ -280,7 +272,7 @@ test "nothing is said of a motif that isn't symmetric" with scenarios {
       lower quarter turn: red <-> teal
 
     """
-  expect_list("0,0 6,2 1,4 1,9 0,9\n", "p4 red teal", expected)
+  with_motif(flag, () => expect_list("p4 red teal", expected))
 }
 
 test "accepts close colors, and numbers with only commas between them" with scenarios {
@@ -292,15 +284,14 @@ test "accepts close colors, and numbers with only commas between them" with scen
       lower third turn: no change
 
     """
-  expect_list("0,0,6,2,1,4,1,9,0,9\n", "p6 #f00 #fe0000", expected)
+  with_motif("0,0,6,2,1,4,1,9,0,9\n", () => expect_list("p6 #f00 #fe0000", expected))
 }
 
 test "a symmetric motif has one placing, whatever the colors and the scheme" with scenarios {
   run_as_written()
-  with_tool(() => {
-    write_file("heart", Shape.heart.points)
-    expect run_command("heart p6 red gold -o out").exit_code == 0
-    expect run_command("heart p6 navy teal gold -o out --first gold").exit_code == 0
+  with_motif(Shape.heart.points, () => {
+    expect run_tool("p6 red gold").exit_code == 0
+    expect run_tool("p6 navy teal gold --first gold").exit_code == 0
 
     placed = picture.parse(saved("out/p6-2-colors-01.svg")).motif
     for number in 1..=2 {
@@ -311,43 +302,40 @@ test "a symmetric motif has one placing, whatever the colors and the scheme" wit
 
 test "--first chooses the first copy's color" with scenarios {
   first_copy = `transform="matrix(1,0 0,1 0,0)" fill=`
-  with_tool(() => {
-    plain = run_command("flag p6 red gold teal -o plain")
-    expect run_command("flag p6 red gold teal -o other --first teal") == plain
+  with_motif(wedge, () => {
+    plain = run_tool("p6 red gold teal", "plain")
+    expect run_tool("p6 red gold teal --first teal", "other") == plain
     expect saved("plain/p6-3-colors-01.svg").contains("{first_copy}\"#ff0000\"")
     expect saved("other/p6-3-colors-01.svg").contains("{first_copy}\"#008080\"")
-    expect run_command("flag p6 red gold teal -o other --first navy")
+    expect run_tool("p6 red gold teal --first navy", "other")
       == refusal("navy isn't one of the colors that you listed")
   })
 }
 
 test "says so when no scheme exists" with scenarios {
-  with_tool(() => {
-    expect run_command("flag p3 red gold -o out")
-      == CommandResult { stdout: "No scheme exists for p3 with 2 colors.\n" }
+  with_motif(wedge, () => {
+    expect_list("p3 red gold", "No scheme exists for p3 with 2 colors.\n")
     expect read_file("out/p3-2-colors-01.svg") is none
   })
 }
 
 test "refuses a wrong group or wrong colors" with scenarios {
-  with_tool(() => {
-    expect run_command("flag p5 red gold -o out").exit_code == 2
-    expect run_command("flag p1 red -o out") == refusal("expected two to four colors, but got 1")
-    expect run_command("flag p1 red #f00 -o out") == refusal("red and #f00 are the same color")
-    expect run_command("flag p1 red transparent -o out") == refusal("transparent isn't opaque")
+  with_motif(wedge, () => {
+    expect run_tool("p5 red gold").exit_code == 2
+    expect_refused("p1 red", "expected two to four colors, but got 1")
+    expect_refused("p1 red #f00", "red and #f00 are the same color")
+    expect_refused("p1 red transparent", "transparent isn't opaque")
 
-    unknown = refusal("bleu isn't a color. Use a CSS color, such as teal or '#e4572e'")
-    expect run_command("flag p1 red bleu -o out") == unknown
-    expect run_command("flag p1 red gold -o out --first bleu") == unknown
+    unknown = "bleu isn't a color. Use a CSS color, such as teal or '#e4572e'"
+    expect_refused("p1 red bleu", unknown)
+    expect_refused("p1 red gold --first bleu", unknown)
   })
 }
 
 test "refuses a missing or damaged motif" with scenarios {
-  with_tool(() => {
+  with_motif("0,0\n4,l 1,3", () => {
     expect run_command("bird p1 red gold -o out") == refusal("bird: no such file or folder")
-    write_file("bird", "0,0\n4,l 1,3")
-    expect run_command("bird p1 red gold -o out")
-      == refusal("bird: line 2: expected a number, but got l")
+    expect_refused("p1 red gold", "motif.txt: line 2: expected a number, but got l")
   })
 }
 
@@ -357,24 +345,17 @@ test "refuses points that don't make a polygon" with scenarios {
     ("0,0 4,1", "a motif needs at least three points"),
     ("0,0 4,1 8,2", "the points are all on one line"),
   )
-  with_tool(() => {
-    write_file("bird", points)
-    expect run_command("bird p1 red gold -o out") == refusal("bird: {message}")
-  })
+  with_motif(points, () => expect_refused("p1 red gold", "motif.txt: {message}"))
 }
 
 test "replaces swatches of the same names, and leaves other files alone" with scenarios {
-  with_tool(() => {
+  with_motif(wedge, () => {
     write_file("out/notes.txt", "for the printer")
-    for command in [
-      "p1 red gold teal -o out",
-      "p1 red gold -o out",
-      "p1 teal navy -o out",
-      "p1 teal navy -o fresh",
-    ] {
-      expect run_command("flag {command}").exit_code == 0
+    for inks in ["red gold teal", "red gold", "teal navy"] {
+      expect run_tool("p1 {inks}").exit_code == 0
     }
 
+    expect run_tool("p1 teal navy", "fresh").exit_code == 0
     for number in 1..=3 {
       expect saved("out/p1-2-colors-0{number}.svg") == saved("fresh/p1-2-colors-0{number}.svg")
     }
@@ -385,21 +366,18 @@ test "replaces swatches of the same names, and leaves other files alone" with sc
 }
 
 test "a swatch never replaces the motif" with scenarios {
-  with_tool(() => {
-    write_file("out/p1-2-colors-02.svg", "0,0 4,1 1,3\n")
+  with_motif(wedge, () => {
+    write_file("out/p1-2-colors-02.svg", wedge)
     result = run_command("out/p1-2-colors-02.svg p1 red gold -o out")
-    expect saved("out/p1-2-colors-02.svg") == "0,0 4,1 1,3\n"
-    expect result == CommandResult {
-      exit_code: 3,
-      stderr: "trade-places: out/p1-2-colors-02.svg: it's the motif, so it wasn't replaced\n",
-    }
+    expect saved("out/p1-2-colors-02.svg") == wedge
+    expect result == failed_save("out/p1-2-colors-02.svg: it's the motif, so it wasn't replaced")
   })
 }
 
 test "if a later save fails, the earlier swatches stay and no list is printed" with scenarios {
-  with_tool(() => {
+  with_motif(wedge, () => {
     write_file("out/p1-2-colors-02.svg/in-the-way", "")
-    result = run_command("flag p1 red gold -o out")
+    result = run_tool("p1 red gold")
     expect result.exit_code == 3 and result.stdout == ""
     expect result.stderr.starts_with("trade-places: out/p1-2-colors-02.svg: ")
     expect saved("out/p1-2-colors-01.svg").ends_with("</svg>\n")
@@ -407,17 +385,16 @@ test "if a later save fails, the earlier swatches stay and no list is printed" w
 }
 
 test "fails if it can't save the swatches" with scenarios {
-  with_tool(() => {
-    result = run_command("flag p1 red gold -o flag")
+  with_motif(wedge, () => {
+    result = run_tool("p1 red gold", "motif.txt")
     expect result.exit_code == 3 and result.stdout == ""
-    expect saved("flag") == "0,0 4,1 1,3\n"
+    expect saved("motif.txt") == wedge
   })
 }
 
 test "says in one line that a folder before .. can't be found" with scenarios {
-  with_tool(() => {
-    expect run_command("flag p1 red gold -o a/../b")
-      == CommandResult { exit_code: 3, stderr: "trade-places: a/../b: the folder can't be found\n" }
+  with_motif(wedge, () => {
+    expect run_tool("p1 red gold", "a/../b") == failed_save("a/../b: the folder can't be found")
   })
 }
 
@@ -442,9 +419,9 @@ test "any folder is made where its path leads, unless a .. follows one that's mi
     }
   }
 
-  with_tool(() => {
+  with_motif(wedge, () => {
     write_file("{"in/".repeat(8)}notes.txt", "")
-    result = run_command("flag p6 red gold -o {path}")
+    result = run_tool("p6 red gold", path)
     expect (read_file((reached + ["p6-2-colors-01.svg"]).join("/")) is none) == is_lost
     expect result.exit_code == (if is_lost { 3 } else { 0 })
     if is_lost {
@@ -455,9 +432,6 @@ test "any folder is made where its path leads, unless a .. follows one that's mi
     }
   })
 }
-
-const fin = "0,0 10,0 3,4\n"
-const pennant = "0,0 6,2 1,4 1,9 0,9\n"
 
 test "--print saves one scheme's repeat in place of the swatches" with scenarios {
   expected = """
@@ -470,10 +444,8 @@ test "--print saves one scheme's repeat in place of the swatches" with scenarios
       repeat: 80.0 x 160.0 mm, with 4 copies of each color
 
     """
-  with_tool(() => {
-    write_file("fin.txt", fin)
-    expect run_command("fin.txt p1 red teal --print 2 --size 38 -o out")
-      == CommandResult { stdout: expected }
+  with_motif(fin, () => {
+    expect_list("p1 red teal --print 2 --size 38", expected)
     expect saved("out/p1-2-colors-02-repeat.svg").contains(` width="80mm" height="160mm" `)
     for other in ["01", "02", "03", "01-repeat", "03-repeat", "02-sheet"] {
       expect read_file("out/p1-2-colors-{other}.svg") is none
@@ -482,8 +454,8 @@ test "--print saves one scheme's repeat in place of the swatches" with scenarios
 }
 
 test "a repeat may have just one copy of each color" with scenarios {
-  with_tool(() => {
-    result = run_command("flag pm red teal --print 6 --size 38 -o out")
+  with_motif(wedge, () => {
+    result = run_tool("pm red teal --print 6 --size 38")
     expect result.stdout.ends_with(" mm, with 1 copy of each color\n")
   })
 }
@@ -494,12 +466,12 @@ test "a repeat is the swatch of the same number, at the size that's listed" with
 
   group = each(Group.all)
   count = each(2..=4)
-  command = "flag {group.name} {names[..count].join(" ")} --first gold -o out"
-  with_tool(() => {
-    sections = run_command(command).stdout.trim().split_text("\n\n").map(part => "{part}")
+  arguments = "{group.name} {names[..count].join(" ")} --first gold"
+  with_motif(wedge, () => {
+    sections = run_tool(arguments).stdout.trim().split_text("\n\n").map(part => "{part}")
     for index, section in sections[1..] {
       (name, some(moves)) = section.cut_text(".svg") else panic("an entry names a file")
-      result = run_command("{command} --print {index + 1} --size 61.3")
+      result = run_tool("{arguments} --print {index + 1} --size 61.3")
       repeat = picture.parse_print(saved("out/{name}-repeat.svg"))
       repeat.expect_swatch(picture.parse(saved("out/{name}.svg")))
       expect (repeat.motif_length() - 61.3).abs() < 1e-6
@@ -523,7 +495,7 @@ test "a roller of two and a half repeats takes three" with scenarios {
       roller: 3 repeats around 600.0 mm
 
     """
-  expect_list(fin, "pg red gold teal --print 1 --size 38 --roller 600", expected)
+  with_motif(fin, () => expect_list("pg red gold teal --print 1 --size 38 --roller 600", expected))
 }
 
 test "a roller of less than half a repeat takes one" with scenarios {
@@ -538,7 +510,10 @@ test "a roller of less than half a repeat takes one" with scenarios {
       roller: 1 repeat around 450.0 mm
 
     """
-  expect_list(pennant, "p4g red gold teal navy --print 2 --size 200 --roller 450", expected)
+  with_motif(
+    flag,
+    () => expect_list("p4g red gold teal navy --print 2 --size 200 --roller 450", expected),
+  )
 }
 
 test "--sheet also saves a sheet of the same swatch" with scenarios {
@@ -555,12 +530,10 @@ test "--sheet also saves a sheet of the same swatch" with scenarios {
       sheet: 700.0 x 500.0 mm
 
     """
-  command = "pennant p6 red gold teal --first teal -o out"
-  with_tool(() => {
-    write_file("pennant", pennant)
-    expect run_command("{command} --print 1 --size 42.5 --sheet 700x500")
-      == CommandResult { stdout: expected }
-    expect run_command(command).exit_code == 0
+  arguments = "p6 red gold teal --first teal"
+  with_motif(flag, () => {
+    expect_list("{arguments} --print 1 --size 42.5 --sheet 700x500", expected)
+    expect run_tool(arguments).exit_code == 0
 
     sheet = picture.parse_print(saved("out/p6-3-colors-01-sheet.svg"))
     sheet.expect_swatch(picture.parse(saved("out/p6-3-colors-01.svg")))
@@ -585,10 +558,8 @@ test "a roller rescales both the repeat and the sheet" with scenarios {
       sheet: 500.0 x 700.0 mm
 
     """
-  with_tool(() => {
-    write_file("heart", Shape.heart.points)
-    expect run_command("heart pm red teal --print 4 --size 30 --roller 640 --sheet 500x700 -o out")
-      == CommandResult { stdout: expected }
+  with_motif(Shape.heart.points, () => {
+    expect_list("pm red teal --print 4 --size 30 --roller 640 --sheet 500x700", expected)
 
     repeat = picture.parse_print(saved("out/pm-2-colors-04-repeat.svg"))
     sheet = picture.parse_print(saved("out/pm-2-colors-04-sheet.svg"))
@@ -598,20 +569,10 @@ test "a roller rescales both the repeat and the sheet" with scenarios {
   })
 }
 
-fn expect_refused(motif_text: Str, arguments: Str, message: Str) {
-  with_tool(() => {
-    write_file("motif.txt", motif_text)
-    expect run_command("motif.txt {arguments} -o out") == refusal(message)
-
-    // Not even the folder was made.
-    expect run_command("out p1 red gold -o other") == refusal("out: no such file or folder")
-  })
-}
-
 test "refuses an outline that encloses nothing, even when no scheme exists" with scenarios {
   points = each("0,0 1,0 0,0 0,1", "0,0 6,2 1,4 0,0 1,4 6,2")
   arguments = "{each("p6", "p3")} red teal {each("", "--print 1 --size 40")}"
-  expect_refused(points, arguments, "motif.txt: the outline encloses nothing")
+  with_motif(points, () => expect_refused(arguments, "motif.txt: the outline encloses nothing"))
 }
 
 test "accepts a figure eight, whose two loops run opposite ways" with scenarios {
@@ -624,7 +585,7 @@ test "accepts a figure eight, whose two loops run opposite ways" with scenarios 
       lower third turn: no change
 
     """
-  expect_list("0,0 4,4 4,0 0,4\n", "p6 red teal", expected)
+  with_motif("0,0 4,4 4,0 0,4\n", () => expect_list("p6 red teal", expected))
 }
 
 test "refuses a wrong scheme number or length" with scenarios {
@@ -645,43 +606,41 @@ test "refuses a wrong scheme number or length" with scenarios {
     ("--sheet 700x500", "--sheet needs --print"),
     ("--print 1 --size 40 --sheet 700", bad_sheet),
   )
-  expect_refused(pennant, "p6 red gold teal {options}", message)
+  with_motif(flag, () => expect_refused("p6 red gold teal {options}", message))
 }
 
 const small_sheet = "the sheet is too small to hold a whole copy of every color"
 
 test "refuses a sheet that cuts every copy of a color" with scenarios {
-  expect_refused(fin, "pg red gold teal --print 1 --size 38 --sheet 700x100", small_sheet)
+  with_motif(
+    fin,
+    () => expect_refused("pg red gold teal --print 1 --size 38 --sheet 700x100", small_sheet),
+  )
 }
 
 test "a sheet is judged at the roller's scale" with scenarios {
-  command = "fin pg red gold teal --print 1 --size 38 -o out"
-  with_tool(() => {
-    write_file("fin", fin)
-    expect run_command("{command} --sheet 700x100 --roller 600").exit_code == 0
-    expect run_command("{command} --sheet 700x110").exit_code == 0
-    expect run_command("{command} --sheet 700x110 --roller 590") == refusal(small_sheet)
+  arguments = "pg red gold teal --print 1 --size 38"
+  with_motif(fin, () => {
+    expect run_tool("{arguments} --sheet 700x100 --roller 600").exit_code == 0
+    expect run_tool("{arguments} --sheet 700x110").exit_code == 0
+    expect run_tool("{arguments} --sheet 700x110 --roller 590") == refusal(small_sheet)
   })
 }
 
 test "with no scheme, a request to print only has to be well-formed" with scenarios {
-  with_tool(() => {
-    expect run_command(
-      "flag p4 red gold teal --print {each(1, 9)} --size 40 --sheet 700x500 -o out"
-    ) == CommandResult { stdout: "No scheme exists for p4 with 3 colors.\n" }
-    expect run_command("flag p4 red gold teal --print 1 -o out") == refusal("--print needs --size")
+  with_motif(wedge, () => {
+    options = "--print {each(1, 9)} --size 40 --sheet 700x500"
+    expect_list("p4 red gold teal {options}", "No scheme exists for p4 with 3 colors.\n")
+    expect_refused("p4 red gold teal --print 1", "--print needs --size")
   })
 }
 
 test "a repeat or a sheet never replaces the motif" with scenarios {
   path = "out/p1-2-colors-02-{each("repeat", "sheet")}.svg"
-  with_tool(() => {
+  with_motif(wedge, () => {
     write_file(path, fin)
     expect run_command("{path} p1 red gold --print 2 --size 38 --sheet 700x500 -o out")
-      == CommandResult {
-        exit_code: 3,
-        stderr: "trade-places: {path}: it's the motif, so it wasn't replaced\n",
-      }
+      == failed_save("{path}: it's the motif, so it wasn't replaced")
 
     expect saved(path) == fin
   })
@@ -690,19 +649,12 @@ test "a repeat or a sheet never replaces the motif" with scenarios {
 const dark_pen = "#2b2b33"
 const light_pen = "#f4f1ea"
 
-// Expects this list, and this paper and pen on each swatch that it names.
-fn expect_swatches_on(motif_text: Str, arguments: Str, expected: Str, background: Str, pen: Str) {
-  with_tool(() => {
-    write_file("motif.txt", motif_text)
-    expect run_command("motif.txt {arguments} -o out") == CommandResult { stdout: expected }
-    for name in listed_files(expected) {
-      shown = picture.parse(saved("out/{name}"))
-      expect shown.background == background and shown.pen == pen
-    }
-  })
+fn expect_swatches_on(files: [Str], background: Str, pen: Str) {
+  for name in files {
+    shown = picture.parse(saved("out/{name}"))
+    expect shown.background == background and shown.pen == pen
+  }
 }
-
-fn listed_files(list: Str) -> List<Str> { list.lines().filter(line => line.ends_with(".svg")) }
 
 test "--paper gives the paper of every swatch" with scenarios {
   expected = """
@@ -717,13 +669,10 @@ test "--paper gives the paper of every swatch" with scenarios {
       lower third turn: white -> gold -> black -> white
 
     """
-  expect_swatches_on(
-    pennant,
-    "p6 white black gold --paper firebrick",
-    expected,
-    "#b22222",
-    light_pen,
-  )
+  with_motif(flag, () => {
+    expect_list("p6 white black gold --paper firebrick", expected)
+    expect_swatches_on(listed_files(expected), "#b22222", light_pen)
+  })
 }
 
 test "a white paper stays white, and its key is dark" with scenarios {
@@ -749,7 +698,10 @@ test "a white paper stays white, and its key is dark" with scenarios {
 
     """
   arguments = "p3 crimson darkgreen navy --paper #ffffff"
-  expect_swatches_on(Shape.heart.points, arguments, expected, "#ffffff", dark_pen)
+  with_motif(Shape.heart.points, () => {
+    expect_list(arguments, expected)
+    expect_swatches_on(listed_files(expected), "#ffffff", dark_pen)
+  })
 }
 
 test "the paper doesn't count as a fifth color" with scenarios {
@@ -786,7 +738,10 @@ test "the paper doesn't count as a fifth color" with scenarios {
 
     """
   arguments = "p4 crimson pink white limegreen --paper black"
-  expect_swatches_on(pennant, arguments, expected, "#000000", light_pen)
+  with_motif(flag, () => {
+    expect_list(arguments, expected)
+    expect_swatches_on(listed_files(expected), "#000000", light_pen)
+  })
 }
 
 test "--paper gives the paper of the repeat and the sheet" with scenarios {
@@ -806,10 +761,8 @@ test "--paper gives the paper of the repeat and the sheet" with scenarios {
     """
   options =
     "--first white --paper 'rgb(20 30 70)' --print 2 --size 42.5 --roller 640 --sheet 700x500"
-  with_tool(() => {
-    write_file("pennant", pennant)
-    expect run_command("pennant p6 red gold white {options} -o out")
-      == CommandResult { stdout: expected }
+  with_motif(flag, () => {
+    expect_list("p6 red gold white {options}", expected)
     for name in listed_files(expected) {
       expect picture.parse_print(saved("out/{name}")).background == "#141e46"
     }
@@ -823,11 +776,11 @@ test "a named paper changes nothing but the paper and the key's pen" with scenar
   group = each(Group.all)
   count = each(2..=4)
   printed = each("", "--print 1 --size 20 --roller 300 --sheet 400x400")
-  command = "flag {group.name} {names[..count].join(" ")} --first gold {printed}"
-  with_tool(() => {
-    plain = run_command("{command} -o plain")
+  arguments = "{group.name} {names[..count].join(" ")} --first gold {printed}"
+  with_motif(wedge, () => {
+    plain = run_tool(arguments, "plain")
     expect plain.exit_code == 0
-    expect run_command("{command} -o named --paper #030201") == plain
+    expect run_tool("{arguments} --paper #030201", "named") == plain
     for name in listed_files(plain.stdout) {
       recolored = saved("plain/{name}").replace("#fbf6ea", "#030201").replace(dark_pen, light_pen)
       expect saved("named/{name}") == recolored and recolored.count("#030201") == 1
@@ -844,7 +797,7 @@ test "refuses a paper that it can't use, even when no scheme exists" with scenar
     ("darkcyan", "teal wouldn't stand out on darkcyan paper. Change one of them"),
   )
   options = "--paper {name} {each("", "--print 1 --size 40")}"
-  expect_refused(pennant, "{each("p6", "p4")} red gold teal {options}", message)
+  with_motif(flag, () => expect_refused("{each("p6", "p4")} red gold teal {options}", message))
 }
 
 test "refuses a dark paper on which a dark color can barely be found" with scenarios {
@@ -854,7 +807,7 @@ test "refuses a dark paper on which a dark color can barely be found" with scena
     ("p4 gold black crimson", "black", "#00003f"),
   )
   message = "{ink} wouldn't stand out on {paper_name} paper. Change one of them"
-  expect_refused(pennant, "{arguments} --paper {paper_name}", message)
+  with_motif(flag, () => expect_refused("{arguments} --paper {paper_name}", message))
 }
 
 test "accepts tone on tone that's easy to see" with scenarios {
@@ -871,23 +824,27 @@ test "accepts tone on tone that's easy to see" with scenarios {
       lower third turn: no change
 
     """
-  expect_list(pennant, "p6 {first} {second} --paper {paper_name}", expected)
+  with_motif(flag, () => expect_list("p6 {first} {second} --paper {paper_name}", expected))
 }
 
 test "a good paper doesn't change that no scheme exists" with scenarios {
-  expect_list(pennant, "p4 red gold teal --paper black", "No scheme exists for p4 with 3 colors.\n")
-}
-
-test "the paper isn't one of the colors" with scenarios {
-  expect_refused(pennant, "p1 red --paper navy", "expected two to four colors, but got 1")
-  expect_refused(
-    pennant,
-    "p1 red gold --paper navy --first navy",
-    "navy isn't one of the colors that you listed",
+  with_motif(
+    flag,
+    () => expect_list("p4 red gold teal --paper black", "No scheme exists for p4 with 3 colors.\n"),
   )
 }
 
-const repeat_on_white = "pennant p6 red gold --paper white --print 1 --size 40 -o out"
+test "the paper isn't one of the colors" with scenarios {
+  with_motif(flag, () => {
+    expect_refused("p1 red --paper navy", "expected two to four colors, but got 1")
+    expect_refused(
+      "p1 red gold --paper navy --first navy",
+      "navy isn't one of the colors that you listed",
+    )
+  })
+}
+
+const repeat_on_white = "p6 red gold --paper white --print 1 --size 40"
 const sheet_path = "out/p6-2-colors-01-sheet.svg"
 
 const repeat_list = """
@@ -905,10 +862,9 @@ const old_sheet_list =
   "{repeat_list}\np6-2-colors-01-sheet.svg\n  from an earlier run: it may not match this repeat\n"
 
 fn with_old_sheet(scene: fn()) {
-  with_tool(() => {
-    write_file("pennant", pennant)
-    earlier = "pennant p6 red gold --paper navy --print 1 --size 40 --sheet 700x500 -o out"
-    expect run_command(earlier).exit_code == 0
+  with_motif(flag, () => {
+    earlier = "p6 red gold --paper navy --print 1 --size 40 --sheet 700x500"
+    expect run_tool(earlier).exit_code == 0
     scene()
   })
 }
@@ -917,7 +873,7 @@ test "an old sheet beside a new repeat is listed, whatever it holds" with scenar
   with_old_sheet(() => {
     contents: Text = each(saved(sheet_path), "<svg xmlns=\"http://www.w3.org/2000/svg\"/>\n", "")
     write_file(sheet_path, contents)
-    expect run_command(repeat_on_white) == CommandResult { stdout: old_sheet_list }
+    expect_list(repeat_on_white, old_sheet_list)
     expect saved(sheet_path) == contents
   })
 }
@@ -925,16 +881,15 @@ test "an old sheet beside a new repeat is listed, whatever it holds" with scenar
 test "an old sheet that's replaced isn't called old" with scenarios {
   with_old_sheet(() => {
     expected = "{repeat_list}\np6-2-colors-01-sheet.svg\n  sheet: 700.0 x 500.0 mm\n"
-    expect run_command("{repeat_on_white} --sheet 700x500") == CommandResult { stdout: expected }
+    expect_list("{repeat_on_white} --sheet 700x500", expected)
     expect picture.parse_print(saved(sheet_path)).background == "#ffffff"
   })
 }
 
 test "a folder with a sheet's name isn't an old sheet" with scenarios {
-  with_tool(() => {
-    write_file("pennant", pennant)
+  with_motif(flag, () => {
     write_file("{sheet_path}/notes.txt", "")
-    expect run_command(repeat_on_white) == CommandResult { stdout: repeat_list }
+    expect_list(repeat_on_white, repeat_list)
   })
 }
 
@@ -947,7 +902,7 @@ test "in any three runs, old sheets are kept, and just a new repeat's is mention
   // The first run's scheme doesn't matter.
   requests = [0, each(0, 1), each(0, 1)].map(chosen => (each(Wanted.all), chosen))
   sheets: List<Text> = ["p1-2-colors-01-sheet.svg", "p1-2-colors-02-sheet.svg"]
-  with_tool(() => {
+  with_motif(wedge, () => {
     for turn, (wanted, chosen) in requests {
       printed = "--print {chosen + 1} --size 40"
       options: Text = match wanted {
@@ -961,7 +916,7 @@ test "in any three runs, old sheets are kept, and just a new repeat's is mention
       scenarios.main_host().edit_disk(disk => { disk.max_file_size = limit })
       before = sheets.map(name => read_file("out/{name}"))
       background = "#00000{turn}"
-      result = run_command("flag p1 red gold --paper {background} {options} -o out")
+      result = run_tool("p1 red gold --paper {background} {options}")
       expect result.exit_code == (if wanted == :sheet_that_fails { 3 } else { 0 })
       if wanted != :swatches {
         expect saved("out/p1-2-colors-0{chosen + 1}-repeat.svg").contains(background)

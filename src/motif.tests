@@ -5,7 +5,7 @@ const triangle: List<Spot> = [vec2(-1.0, -0.5), vec2(1.0, -0.5), vec2(-1.0, 0.5)
 test "any layout, size and position give the same motif" {
   text = each(
     "0,0 4,0 0,2",
-    "# a flag\r\n0 0\r\n4, 0  # its tip\r\n\r\n\t0 2\r\n",
+    "# a ramp\r\n0 0\r\n4, 0  # its tip\r\n\r\n\t0 2\r\n",
     "\u{feff}-7,10.5 -3,10.5 -7,12.5",
     "-1.6e308,-0.8e308 1.6e308,-0.8e308 -1.6e308,0.8e308",
     "0,0 4e-300,0 0,2e-300",

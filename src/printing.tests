@@ -5,11 +5,9 @@ import ./schemes { Scheme }
 import ./swatch
 import ./trades
 import ./testing/picture { Drawn, Print, are_alike }
-import ./testing/shapes { Shape }
+import ./testing/shapes { Shape, fin, flag }
 
 const fills: List<Text> = ["#d1495b", "#edae49", "#ffffff", "#00065e"]
-const flag = "0,0 6,2 1,4 1,9 0,9"
-
 data Choice { group: Group, count: Int, scheme: Scheme, first: Color }
 
 fn choices(group: Group, count: Int, first: Color) -> List<Choice> {
@@ -158,9 +156,7 @@ test "any polygon's repeat is its swatch, at the size that was asked for" (
 }
 
 // The motif is 76 pixels long, and its repeat is 80 x 480. Each row of tiles has the next color.
-fn fin_layout(length: F64) -> Layout {
-  choices(:pg, 3, 0)[0].layout(motif.parse("0,0 10,0 3,4"), length)
-}
+fn fin_layout(length: F64) -> Layout { choices(:pg, 3, 0)[0].layout(motif.parse(fin), length) }
 
 test "a roller's half repeat rounds upward, even if its decimals aren't exact in binary" {
   step = each(54..120)

@@ -6,16 +6,11 @@ import ./paper { Spot }
 import ./schemes
 import ./testing/extra_moves { flips, turns, turns_but_the_half_turn }
 import ./testing/picture { Picture, are_alike, are_close, is_one_to_one }
-import ./testing/shapes { Rosette, Shape }
+import ./testing/shapes { Rosette, Shape, wedge }
 
 const inks: List<Text> = ["#d1495b", "#edae49", "#00798c", "#00065e"]
 
-fn pictures(
-  group: Group,
-  count: Int,
-  first: Color = 0,
-  points: Str = "0,0 4,1 1,3",
-) -> List<Picture> {
+fn pictures(group: Group, count: Int, first: Color = 0, points: Str = wedge) -> List<Picture> {
   pattern = group.pattern()
   design = Design(motif.parse(points), pattern, palette.parse(inks[..count]))
   schemes.find(pattern, count).map(scheme => {
@@ -119,7 +114,7 @@ fn is_easy_to_see(ink: Str, paper_name: Str) -> Bool {
 const papers: List<Text> = ["#fbf6ea", "#161a26", "#7d6245", "#9fb4c4", "#2f3fb0"]
 
 fn expect_all_visible(names: [Text]) {
-  shown = picture.parse(first_swatch(motif.parse("0,0 4,1 1,3"), :p1, names))
+  shown = picture.parse(first_swatch(motif.parse(wedge), :p1, names))
   expect Set.of(shown.copies.map(drawn => drawn.fill)) == Set.of(names)
   expect shown.copies.all(drawn => drawn.stroke == drawn.fill)
   expect names.all(name => contrast(name, shown.background) >= 0.1)
@@ -130,7 +125,7 @@ fn expect_all_visible(names: [Text]) {
 
   // The designer may also name the paper that was picked for her. Only on the darkest can a color
   // miss her rule for a named paper.
-  drawn = motif.parse("0,0 4,1 1,3")
+  drawn = motif.parse(wedge)
   if shown.background == papers[1] and not names.all(name => is_easy_to_see(name, papers[1])) {
     expect first_swatch(drawn, :p1, names, shown.background) fails palette.Problem.hidden(_, _)
   } else {
@@ -171,7 +166,7 @@ test "any paper is drawn as it's named, unless it hides a color" (
   names: List<Text> = [hex_of(behind.map(channel => (channel + 128) % 256)), ink]
   is_clear = names.all(name => is_easy_to_see(name, paper_name))
 
-  drawn = motif.parse("0,0 4,1 1,3")
+  drawn = motif.parse(wedge)
   if not is_clear {
     expect first_swatch(drawn, :p1, names, paper_name) fails palette.Problem.hidden(_, _)
     return
@@ -338,7 +333,7 @@ test "each tile on the swatch has one copy, which is moved as the tile is" {
   group = each(Group.all)
   sheet = Paper(group.pattern())
   tiles = sheet.visible_tiles(group.pattern())
-  copies = first_picture(motif.parse("0,0 4,1 1,3"), group).copies
+  copies = first_picture(motif.parse(wedge), group).copies
   expect copies.size == tiles.size
   for tile in tiles {
     expect copies.count(drawn => are_alike(drawn.transform, sheet.transform(tile))) == 1

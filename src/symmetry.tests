@@ -1,5 +1,5 @@
 import ./motif
-import ./testing/shapes { Rosette, Shape }
+import ./testing/shapes { Rosette, Shape, flag, wedge }
 
 fn is_symmetric_text(points: Str) -> Bool { motif.parse(points).is_symmetric }
 
@@ -59,8 +59,8 @@ const dove: [u8] = embed "../motifs/bird.txt"
 test "other outlines aren't symmetric" {
   points = each(
     dove.utf8_lossy(),
-    "0,0 6,2 1,4 1,9 0,9",
-    "0,0 4,1 1,3",
+    flag,
+    wedge,
     "0,0 9,0 9,9 0,9 0,3 4,2 0,1",  // It's a square from outside.
     "0,0 9,0 4,2 9,9 0,9 2,4 7,4 5,7",
     "0,0 3,0 3,1 1,0 2,1 0,1 1,1 2,0",  // Its corners are symmetric, but not its edges.

@@ -18,15 +18,15 @@ expect_text() {
   grep -qF -- "$2" "$1" || { echo "expected '$2' in $1, but got: $(cat "$1")"; exit 1; }
 }
 
-echo '0,0 4,1 1,3' > flag
+echo '0,0 4,1 1,3' > wedge
 
 # This is the largest search.
-expect_exit 0 "$PROGRAM" flag pmm red gold teal navy -o swatches
+expect_exit 0 "$PROGRAM" wedge pmm red gold teal navy -o swatches
 expect_text out 'pmm has 51 schemes with 4 colors.'
 [ "$(ls swatches | wc -l)" -eq 51 ]
 python3 -c 'import sys, xml.dom.minidom as xml; [xml.parse(f) for f in sys.argv[1:]]' swatches/*
 
-expect_exit 0 "$PROGRAM" flag p4 red gold teal -o nothing
+expect_exit 0 "$PROGRAM" wedge p4 red gold teal -o nothing
 expect_text out 'No scheme exists for p4 with 3 colors.'
 [ ! -e nothing ]
 
@@ -50,12 +50,12 @@ expect_text err 'encloses nothing'
 # The smallest motif on the largest sheet has the most copies.
 expect_exit 0 "$PROGRAM" flower p3 red gold teal --print 4 --size 10 --sheet 2000x2000 -o flowers
 expect_text flowers/p3-3-colors-04-sheet.svg 'width="2000mm" height="2000mm"'
-expect_exit 0 "$PROGRAM" flag p6m red gold --print 1 --size 10 --roller 100 --sheet 2000x2000 -o prints
+expect_exit 0 "$PROGRAM" wedge p6m red gold --print 1 --size 10 --roller 100 --sheet 2000x2000 -o prints
 [ "$(ls prints | wc -l)" -eq 2 ]
 python3 -c 'import sys, xml.etree.ElementTree as xml; [xml.parse(f) for f in sys.argv[1:]]' prints/*
 
 # The same prints on a named paper, which the shell passes as one argument.
-expect_exit 0 "$PROGRAM" flag p6m red gold --print 1 --size 10 --roller 100 --sheet 2000x2000 \
+expect_exit 0 "$PROGRAM" wedge p6m red gold --print 1 --size 10 --roller 100 --sheet 2000x2000 \
   --paper 'rgb(20 30 70)' -o night
 for kind in repeat sheet; do
   sed 's/#fbf6ea/#141e46/' "prints/p6m-2-colors-01-$kind.svg" | cmp - "night/p6m-2-colors-01-$kind.svg"
@@ -64,12 +64,12 @@ done
 # An old sheet is listed even if it's a link to somewhere that the program may not look.
 mkdir linked
 ln -s ../prints/p6m-2-colors-01-sheet.svg linked/
-expect_exit 0 "$PROGRAM" flag p6m red gold --print 1 --size 40 -o linked
+expect_exit 0 "$PROGRAM" wedge p6m red gold --print 1 --size 40 -o linked
 expect_text out 'from an earlier run'
 [ ! -s err ]
 
 # Standard output is a full disk, and then a pipe that nobody reads.
-expect_exit 101 sh -c '"$0" "$@" > /dev/full' "$PROGRAM" flag p1 red gold -o unlisted
+expect_exit 101 sh -c '"$0" "$@" > /dev/full' "$PROGRAM" wedge p1 red gold -o unlisted
 expect_text unlisted/p1-2-colors-03.svg '</svg>'
 expect_exit 141 python3 -c '
 import os, sys
@@ -77,16 +77,16 @@ reader, writer = os.pipe()
 os.close(reader)
 os.dup2(writer, 1)
 os.execv(sys.argv[1], sys.argv[1:])
-' "$PROGRAM" flag p1 red gold -o unread
+' "$PROGRAM" wedge p1 red gold -o unread
 expect_text unread/p1-2-colors-03.svg '</svg>'
 
 # The runtime adds no line of its own about its limits.
-expect_exit 3 "$PROGRAM" flag p1 red gold -o a/../b
+expect_exit 3 "$PROGRAM" wedge p1 red gold -o a/../b
 [ "$(cat err)" = "trade-places: a/../b: the folder can't be found" ]
 [ ! -e a ]
 [ ! -e b ]
 
-expect_exit 2 "$PROGRAM" flag p5 red gold -o swatches
+expect_exit 2 "$PROGRAM" wedge p5 red gold -o swatches
 expect_text err 'p4g'
 
 expect_exit 0 "$PROGRAM" --help

@@ -1,9 +1,14 @@
-// Symmetric motifs for the tests.
+// Motifs for the tests.
 import vectors { vec2 }
 import ../motif { Motif }
 import ../paper { Spot }
 
-// These are the shapes that the designer named.
+// These have no mirror and no turn.
+pub const wedge = "0,0 4,1 1,3"
+pub const fin = "0,0 10,0 3,4"
+pub const flag = "0,0 6,2 1,4 1,9 0,9"
+
+// These are the symmetric shapes that the designer named.
 pub table Shape | points: Text                                         | has_half_turn: Bool {
   heart         | "0,3 -4,-1 -4,-3 -2,-4 0,-2 2,-4 4,-3 4,-1"          | false
   tree          | "0,0 3,4 1,4 4,8 1,8 1,10 -1,10 -1,8 -4,8 -1,4 -3,4" | false
