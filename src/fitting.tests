@@ -1,4 +1,5 @@
 import ./groups { Group }
+import ./testing/samples { first_picture }
 import ./testing/shapes { Rosette, Shape, wedge }
 
 fn expect_fit(drawn: Motif, group: Group) {
@@ -58,7 +59,7 @@ test "any motif fills its tile or is set askew, and keeps its shape" (
   group: Group,
   points: List<(i8, i8)>,
 ) {
-  drawn = motif.parse(points.map(((x, y)) => "{x},{y}").join(" ")) catch _ { return }
+  drawn = shapes.usable_motif(shapes.polygon_of(points)) else return
   expect_fit(drawn, group)
 }
 
@@ -68,10 +69,7 @@ test "squares and slivers fit in every group" {
 }
 
 test "any symmetric motif is set askew in its tile" (group: Group, rosette: Rosette) {
-  drawn = motif.parse(shapes.text(rosette.corners())) catch :too_few_points | :flat | :empty {
-    return
-  }
-
+  drawn = shapes.usable_motif(rosette.corners()) else return
   expect drawn.is_symmetric
   expect_fit(drawn, group)
 }
@@ -113,4 +111,41 @@ test "in a tile that isn't square, the motif is as large whichever way up it's d
   upright = place(motif.parse(wedge), pattern)
   on_its_side = place(motif.parse("0,0 -1,4 -3,1"), pattern)
   expect (spread(upright) - spread(on_its_side)).abs() < 1e-4
+}
+
+const upright_groups: List<Group> = [:p1, :p2, :pm, :pg, :cm, :pmm, :pmg, :pgg, :cmm, :p4]
+
+fn expect_motif_shown(polygon: [Spot], drawn: Motif, group: Group) {
+  shown = first_picture(drawn, group)
+  degrees = shown.expect_shape(polygon)
+
+  // It keeps clear of each edge of the tile that the key draws.
+  margins = gaps(shown.motif, shown.panels[0].sketch.first_tile)
+  expect margins.all(gap => gap > 1.999)
+  if drawn.is_symmetric {
+    if upright_groups.has(group) { expect 4.99 < degrees.abs() <= 20.0 }
+    return
+  }
+
+  // Any other motif is upright or turned to fit, and comes right up to at least two edges.
+  allowed = if upright_groups.has(group) { 0.0 } else { (degrees / 5.0).round() * 5.0 }
+  expect (degrees - allowed).abs() < 0.01
+  expect margins.count(gap => gap < 2.001) >= 2
+}
+
+test "the swatch shows the designer's polygon, undistorted and inside its tile" {
+  polygon: List<Spot> = each(
+    [vec2(0.0, 0.0), vec2(4.0, 1.0), vec2(1.0, 3.0)],
+    // It crosses itself.
+    [vec2(-7.5, 100.0), vec2(-6.0, 109.0), vec2(-7.0, 109.5), vec2(-6.25, 101.0)],
+    [vec2(0.0, 0.0), vec2(1.0, 0.0), vec2(0.0, 1e-8)],
+    Shape.heart.corners(),
+  )
+  expect_motif_shown(polygon, motif.parse(shapes.text(polygon)), each(Group.all))
+}
+
+test "the swatch shows any polygon that way" (group: Group, points: List<(i8, i8)>) {
+  polygon = shapes.polygon_of(points)
+  drawn = shapes.usable_motif(polygon) else return
+  expect_motif_shown(polygon, drawn, group)
 }

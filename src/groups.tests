@@ -4,17 +4,17 @@ import ./motion { stay }
 import ./paper { Paper, Spot, Transform }
 import ./testing/picture { are_close }
 
-fn effect(pattern: Pattern, sequence: [Size]) -> Motion {
+// Returns the motion that a sequence of these moves comes to.
+pub fn effect(moves: [Motion], sequence: [Size]) -> Motion {
   var total = stay
-  for index in sequence { total = total.then(pattern.moves[index].motion) }
+  for index in sequence { total = total.then(moves[index]) }
   total
 }
 
 test "every rule is true of the moves themselves" {
   pattern = each(Group.all).pattern()
-  for rule in pattern.rules {
-    expect effect(pattern, rule.left) == effect(pattern, rule.right)
-  }
+  moves = pattern.moves.map(basic => basic.motion)
+  for rule in pattern.rules { expect effect(moves, rule.left) == effect(moves, rule.right) }
 }
 
 // Returns every motion that takes at most eight moves.

@@ -5,6 +5,7 @@ import ./schemes { Scheme }
 import ./swatch
 import ./trades
 import ./testing/picture { Drawn, Print, are_alike }
+import ./testing/samples { coloring_of, fewest_colors }
 import ./testing/shapes { Shape, fin, flag }
 
 const fills: List<Text> = ["#d1495b", "#edae49", "#ffffff", "#00065e"]
@@ -15,7 +16,7 @@ fn choices(group: Group, count: Int, first: Color) -> List<Choice> {
 }
 
 fn Choice.layout(self, drawn: Motif, length: F64) -> Layout {
-  colored = coloring.spread(@group.pattern(), @scheme, @first) else panic("there's no coloring")
+  colored = coloring_of(@group, @scheme, @first)
   Layout(drawn, @group.pattern(), palette.parse(fills[..@count]), colored, length)
 }
 
@@ -149,9 +150,9 @@ test "any polygon's repeat is its swatch, at the size that was asked for" (
   pick: u8,
   tenths: Tenths,
 ) {
-  polygon = points.map(((x, y)) => vec2(F64(x), F64(y)))
-  drawn = motif.parse(shapes.text(polygon)) catch :too_few_points | :flat | :empty { return }
-  all = choices(group, if group == :p3 { 3 } else { 2 }, 0)
+  polygon = shapes.polygon_of(points)
+  drawn = shapes.usable_motif(polygon) else return
+  all = choices(group, fewest_colors(group), 0)
   expect_scaled_swatch(drawn, all[pick % all.size], F64(tenths) / 10.0)
 }
 
@@ -176,7 +177,7 @@ test "the nearest whole number of repeats fits a roller, unstretched" (
   roller_tenths: RollerTenths,
 ) {
   circumference = F64(roller_tenths) / 10.0
-  choice = choices(group, if group == :p3 { 3 } else { 2 }, 0)[0]
+  choice = choices(group, fewest_colors(group), 0)[0]
   var layout = choice.layout(motif.parse(flag), F64(tenths) / 10.0)
   before = layout.read_back(layout.repeat_size())
   layout.fit_roller(circumference)

@@ -1,4 +1,4 @@
-import ./groups { Group }
+import ./groups { Group, effect }
 import ./motion { Motion }
 
 const keep: Trade = [0, 1, 2, 3]
@@ -74,12 +74,6 @@ fn short_routes(moves: [Motion]) -> List<Route> {
 
 fn kind(m: Motion) -> (Int, Int, Bool) {
   (m.xx + m.yy, m.xx * m.yy - m.xy * m.yx, m.then(m) == motion.stay)
-}
-
-fn effect(moves: [Motion], sequence: [Size]) -> Motion {
-  var total = motion.stay
-  for index in sequence { total = total.then(moves[index]) }
-  total
 }
 
 // Returns other choices of basic moves that obey the same rules and make the same group. Each is

@@ -3,35 +3,10 @@ import vectors { vec3 }
 import ./groups { Group }
 import ./motif
 import ./paper { Spot }
-import ./schemes
 import ./testing/extra_moves { flips, turns, turns_but_the_half_turn }
 import ./testing/picture { Picture, are_alike, are_close, is_one_to_one }
+import ./testing/samples { first_picture, first_swatch, inks, pictures }
 import ./testing/shapes { Rosette, Shape, wedge }
-
-const inks: List<Text> = ["#d1495b", "#edae49", "#00798c", "#00065e"]
-
-fn pictures(group: Group, count: Int, first: Color = 0, points: Str = wedge) -> List<Picture> {
-  pattern = group.pattern()
-  design = Design(motif.parse(points), pattern, palette.parse(inks[..count]))
-  schemes.find(pattern, count).map(scheme => {
-    colored = coloring.spread(pattern, scheme, first) else panic("there's no coloring")
-    picture.parse(design.draw(colored, "A title"))
-  })
-}
-
-fn first_swatch(drawn: Motif, group: Group, names: [Text], paper_name: Str? = none) -> Text {
-  pattern = group.pattern()
-  colored = coloring.spread(pattern, schemes.find(pattern, names.size)[0], 0)
-    else panic("there's no coloring")
-  var chosen = palette.parse(names)
-  if paper_name is some(name) { chosen.choose_paper(name) }
-  Design(drawn, pattern, chosen).draw(colored, "A title")
-}
-
-// This uses as few colors as the group allows, which is quickest.
-fn first_picture(drawn: Motif, group: Group) -> Picture {
-  picture.parse(first_swatch(drawn, group, inks[..if group == :p3 { 3 } else { 2 }]))
-}
 
 test "moving the picture onto itself trades its colors in the same way everywhere" {
   count = each(2..=4)
@@ -228,49 +203,6 @@ test "the copies are drawn on the paper, in a square above the key" {
   expect lines[end + 1].starts_with(`<g id="key" transform="translate(24 960)" `)
 }
 
-const upright_groups: List<Group> = [:p1, :p2, :pm, :pg, :cm, :pmm, :pmg, :pgg, :cmm, :p4]
-
-fn expect_motif_shown(polygon: [Spot], drawn: Motif, group: Group) {
-  shown = first_picture(drawn, group)
-  degrees = shown.expect_shape(polygon)
-
-  // It keeps clear of each edge of the tile that the key draws.
-  tile = shown.panels[0].sketch.first_tile
-  gaps = List.filled_by(tile.size, i => {
-    edge = tile[(i + 1) % tile.size] - tile[i]
-    shown.motif.map(corner => edge.cross(corner - tile[i]) / edge.length()).min()
-      else panic("no corners")
-  })
-
-  expect gaps.all(gap => gap > 1.999)
-  if drawn.is_symmetric {
-    if upright_groups.has(group) { expect 4.99 < degrees.abs() <= 20.0 }
-    return
-  }
-
-  // Any other motif is upright or turned to fit, and comes right up to at least two edges.
-  allowed = if upright_groups.has(group) { 0.0 } else { (degrees / 5.0).round() * 5.0 }
-  expect (degrees - allowed).abs() < 0.01
-  expect gaps.count(gap => gap < 2.001) >= 2
-}
-
-test "the swatch shows the designer's polygon, undistorted and inside its tile" {
-  polygon: List<Spot> = each(
-    [vec2(0.0, 0.0), vec2(4.0, 1.0), vec2(1.0, 3.0)],
-    // It crosses itself.
-    [vec2(-7.5, 100.0), vec2(-6.0, 109.0), vec2(-7.0, 109.5), vec2(-6.25, 101.0)],
-    [vec2(0.0, 0.0), vec2(1.0, 0.0), vec2(0.0, 1e-8)],
-    Shape.heart.corners(),
-  )
-  expect_motif_shown(polygon, motif.parse(shapes.text(polygon)), each(Group.all))
-}
-
-test "the swatch shows any polygon that way" (group: Group, points: List<(i8, i8)>) {
-  polygon = points.map(((x, y)) => vec2(F64(x), F64(y)))
-  drawn = motif.parse(shapes.text(polygon)) catch :too_few_points | :flat | :empty { return }
-  expect_motif_shown(polygon, drawn, group)
-}
-
 test "the named shapes' paper misses every other move by 4 pixels" {
   set_time_limit(120s)
 
@@ -296,10 +228,7 @@ fn is_nearly_round(corners: [Spot]) -> Bool {
 }
 
 test "no symmetric motif adds a move to its group" (rosette: Rosette, group: Group) {
-  drawn = motif.parse(shapes.text(rosette.corners())) catch :too_few_points | :flat | :empty {
-    return
-  }
-
+  drawn = shapes.usable_motif(rosette.corners()) else return
   shown = first_picture(drawn, group)
   expect extra_moves.find(shown, extra_moves.slides(shown), 4.0) is none
   if is_nearly_round(rosette.corners()) { return }

@@ -21,7 +21,7 @@ test "any outline with a mirror or a turn is symmetric, however it's listed" (
 
   if is_backward { corners.reverse() }
   listed = List.filled_by(corners.size, i => corners[(i + Int(start)) % corners.size])
-  drawn = motif.parse(shapes.text(listed)) catch :too_few_points | :flat | :empty { return }
+  drawn = shapes.usable_motif(listed) else return
   expect drawn.is_symmetric
 }
 
@@ -31,10 +31,7 @@ test "any outline within a quarter of a percent of a mirror or a turn is symmetr
   rosette: Rosette,
   slips: [u8; 7],
 ) {
-  exact = motif.parse(shapes.text(rosette.corners())) catch :too_few_points | :flat | :empty {
-    return
-  }
-
+  exact = shapes.usable_motif(rosette.corners()) else return
   slip = 2.0 * 0.00124  // The longer side is 2, and may shrink a little.
   expect is_symmetric(List.filled_by(exact.corners.size, i => {
     exact.corners[i] + paper.direction(F64(slips[i % slips.size]) * 360.0 / 256.0).scale(slip)

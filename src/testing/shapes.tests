@@ -34,6 +34,13 @@ pub fn turned(corners: [Spot], degrees: F64) -> List<Spot> {
 
 pub fn text(corners: [Spot]) -> Text { corners.map(corner => "{corner.x},{corner.y}").join(" ") }
 
+pub fn polygon_of(points: [(i8, i8)]) -> List<Spot> { points.map(((x, y)) => vec2(F64(x), F64(y))) }
+
+// Returns none if a generated outline is too slight to be a motif. Any other refusal is a failure.
+pub fn usable_motif(corners: [Spot]) -> Motif? {
+  motif.parse(text(corners)) catch :too_few_points | :flat | :empty { none }
+}
+
 fn parsed(points: Str) -> Motif {
   motif.parse(points) catch e { panic("{e.message()}") }
 }
@@ -45,7 +52,7 @@ type ArmCount = Int where 1 <= it <= 8
 pub data Rosette { arm: Arm, arms: ArmCount, has_mirror: Bool, tenths_of_degree: u16 }
 
 pub fn Rosette.corners(self) -> List<Spot> {
-  var arm = @arm.map(((x, y)) => vec2(F64(x), F64(y)))
+  var arm = polygon_of(@arm)
   if @has_mirror or @arms == 1 {
     arm += arm.reversed().map(corner => vec2(corner.x, -corner.y))
   }
