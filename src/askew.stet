@@ -85,13 +85,13 @@ fn leans_of(centered: [Spot], shape: Hull, tile: [Spot]) -> List<Lean> {
 }
 
 fn leaning(corners: [Spot], degrees: Int) -> List<Spot> {
-  turn = paper.direction(F64(degrees))
+  turn = geometry.direction(F64(degrees))
   corners.map(corner => corner.rotate(turn))
 }
 
 // Returns a grid of spots that covers the tile.
 fn places_around(tile: [Spot]) -> List<Spot> {
-  (low, high) = paper.bounds(tile)
+  (low, high) = geometry.bounds(tile)
   side = (high - low).max_abs_component().ceil().to_int() else panic("a tile is finite")
   var places = List<Spot>()
   for y in 0..side by pixels_between_places {
@@ -123,8 +123,8 @@ fn Surroundings.misses(self, middle: Spot) -> List<F64> {
   targets = @targets.map(move => move.apply(middle))
   suspects.map(suspect => {
     move = match suspect {
-      :turn(angle) => paper.turn(middle, F64(angle))
-      :mirror(angle) => paper.mirror(middle, F64(angle))
+      :turn(angle) => geometry.turn(middle, F64(angle))
+      :mirror(angle) => geometry.mirror(middle, F64(angle))
     }
 
     var most = 0.0
@@ -137,8 +137,4 @@ fn Surroundings.misses(self, middle: Spot) -> List<F64> {
 
     most.sqrt()
   })
-}
-
-fn average(spots: [Spot]) -> Spot {
-  vec2(spots.sum(spot => spot.x), spots.sum(spot => spot.y)).scale(1.0 / F64(spots.size))
 }

@@ -2,10 +2,11 @@
 part askew
 
 import vectors { vec2, vec3 }
+import ./geometry { Spot, Transform, average }
 import ./groups { Pattern }
 import ./hull { Hull }
 import ./motif { Motif }
-import ./paper { Paper, Spot, Transform }
+import ./paper { Paper }
 
 // The space between the motif and its tile's edges, in pixels.
 const margin = 2.0
@@ -33,7 +34,7 @@ fn fill_tile(drawn: Motif, pattern: Pattern) -> List<Spot> {
   var corners = drawn.corners, best = largest_fit(corners, tile)
   if not pattern.has_square_tile() {
     for degrees in degrees_between_turns..360 by degrees_between_turns {
-      turn = paper.direction(F64(degrees))
+      turn = geometry.direction(F64(degrees))
       turned = drawn.corners.map(corner => corner.rotate(turn))
       fit = largest_fit(turned, tile)
       if fit.scale > best.scale + tolerance {

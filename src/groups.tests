@@ -1,7 +1,8 @@
 import math { tau }
 import vectors { vec2 }
+import ./geometry { Spot, Transform, average }
 import ./motion { stay }
-import ./paper { Paper, Spot, Transform }
+import ./paper { Paper }
 import ./testing/picture { are_close }
 
 // Returns the motion that a sequence of these moves comes to.
@@ -153,10 +154,6 @@ fn is_edge_mirror(move: Transform, tile: [Spot]) -> Bool {
     and are_close(tile.map(corner => move.apply(move.apply(corner))), tile)
 }
 
-fn average(spots: [Spot]) -> Spot {
-  vec2(spots.sum(spot => spot.x), spots.sum(spot => spot.y)).scale(1.0 / F64(spots.size))
-}
-
 // Returns a turn's center, or the spot on a mirror that's nearest to the middle of the tile.
 fn pivot(move: Transform, times: Int, tile: [Spot]) -> Spot {
   var visited: List<Spot> = [average(tile)]
@@ -175,7 +172,7 @@ fn is_at(sides: [Str], center: Spot, tile: [Spot]) -> Bool {
 }
 
 fn is_on(side: Str, spot: Spot, tile: [Spot]) -> Bool {
-  (low, high) = paper.bounds(tile)
+  (low, high) = geometry.bounds(tile)
   match side {
     "left" => (spot.x - low.x).abs() < 1e-9
     "right" => (spot.x - high.x).abs() < 1e-9

@@ -1,6 +1,6 @@
 // Measures a shape from outside, as a rubber band around it would.
 import vectors { vec2 }
-import ./paper { Spot }
+import ./geometry { Spot }
 
 pub type Hull {
   // This is the Steiner point. Every mirror or turn of the shape leaves it in place, and unlike an
@@ -9,7 +9,7 @@ pub type Hull {
   reaches: List<F64>,  // These are from the middle, in the direction of each whole degree.
 }
 
-const directions: List<Spot> = List.filled_by(360, degrees => paper.direction(F64(degrees)))
+const directions: List<Spot> = List.filled_by(360, degrees => geometry.direction(F64(degrees)))
 
 pub fn Hull.new(spots: [Spot]) -> Hull {
   var reaches = directions.map(outward => reach(spots, outward)), middle = vec2(0.0, 0.0)
@@ -68,7 +68,7 @@ type FewPlaces = Int where -4 <= it <= 4
 
 // On so small a grid, spots often coincide or line up, and sides are often parallel.
 test "the diameter is the longest distance of any pair" (points: List<(FewPlaces, FewPlaces)>) {
-  turn = paper.direction(each(0.0, 35.0, 45.0, 90.0))
+  turn = geometry.direction(each(0.0, 35.0, 45.0, 90.0))
   thickness = each(1.0, 1e-9)
   spots = ([(0, 0)] + points).map(((x, y)) => vec2(F64(x), F64(y) * thickness).rotate(turn))
   longest = spots.flat_map(a => spots.map(b => (a - b).length())).max() else panic("no spots")

@@ -1,6 +1,8 @@
 // Draws the key below a swatch, which has a panel for each basic move.
 part of swatch
 
+import ./geometry
+
 const key_height = 210.0
 const key_margin = 24
 const panel_width = 232
@@ -34,7 +36,7 @@ fn Design.draw_panel(self, colored: Coloring, index: Size) -> Html {
 fn Design.draw_sketch(self, colored: Coloring, move: Motion) -> Html {
   first = @sheet.outline(@pattern.tile)
   second = @sheet.outline(@pattern.tile.map(corner => move.apply(corner)))
-  (low, high) = paper.bounds(first + second)
+  (low, high) = geometry.bounds(first + second)
   scale = sketch_side / (high - low).max_abs_component()
   shift = vec2(84.0, 14.0 + sketch_side / 2.0) - vec2(low.x, (low.y + high.y) / 2.0).scale(scale)
   """

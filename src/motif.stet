@@ -1,6 +1,6 @@
 // Reads the designer's polygon.
 import vectors { vec2 }
-import ./paper { Spot }
+import ./geometry { Spot }
 import ./symmetry
 
 // The corners are centered on the origin, and scaled so that the longer side runs from -1 to 1.
@@ -73,7 +73,7 @@ fn split_before_minus_signs(word: Str) -> List<Str> {
 
 // Returns none if the points are all in one place.
 fn normalized(points: [Spot]) -> List<Spot>? {
-  (low, high) = paper.bounds(points)
+  (low, high) = geometry.bounds(points)
 
   // Halving comes first, so that the largest numbers don't overflow.
   center = low.scale(0.5) + high.scale(0.5)
@@ -97,7 +97,7 @@ const least_fill = 2e-9
 // Looks for some fill along level lines. They're set off by an irrational share of their spacing,
 // so that none runs along an edge, where a rounding error could pass for a wide fill.
 fn encloses_something(corners: [Spot]) -> Bool {
-  (low, high) = paper.bounds(corners)
+  (low, high) = geometry.bounds(corners)
   spacing = (high.y - low.y) / F64(level_lines)
   for line in 0..level_lines {
     if has_fill_at(corners, low.y + (F64(line) + 0.5.sqrt()) * spacing) { return true }

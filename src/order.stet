@@ -1,6 +1,6 @@
 // Reads what the designer wants to send to the printer. Lengths are in millimeters.
 import vectors { vec2 }
-import ./paper { Spot }
+import ./geometry { Spot }
 
 pub type SchemeNumber = Int where it >= 1
 

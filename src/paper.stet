@@ -1,10 +1,9 @@
 // Lays a pattern's grid on paper. Lengths are in pixels, from the middle of the swatch, with y
 // down.
-import vectors { Vec2, vec2 }
+import vectors { vec2 }
+import ./geometry { Spot, Transform }
 import ./groups { Pattern }
 import ./motion { Motion, Point }
-
-pub type Spot = Vec2<F64>
 
 // The swatch is a square with this side.
 pub const side = 960.0
@@ -15,34 +14,6 @@ pub const tile_side = 80.0
 // Says where one step along each of the grid's axes leads.
 pub type Paper { across: Spot, down: Spot }
 
-// A motion on paper, which takes (x, y) to x * x_axis + y * y_axis + shift.
-pub data Transform { x_axis: Spot, y_axis: Spot, shift: Spot }
-
-pub fn Transform.apply(self, spot: Spot) -> Spot {
-  @x_axis.scale(spot.x) + @y_axis.scale(spot.y) + @shift
-}
-
-// Returns the spot that's 1 from the origin, at this angle clockwise from the x axis.
-pub fn direction(degrees: F64) -> Spot {
-  angle = degrees.to_radians()
-  vec2(angle.cos(), angle.sin())
-}
-
-pub fn turn(center: Spot, degrees: F64) -> Transform {
-  x_axis = direction(degrees)
-  keeping(center, x_axis, x_axis.perpendicular())
-}
-
-// Returns the reflection in the line that runs through a spot in this direction.
-pub fn mirror(through: Spot, degrees: F64) -> Transform {
-  x_axis = direction(2.0 * degrees)
-  keeping(through, x_axis, -x_axis.perpendicular())
-}
-
-fn keeping(fixed: Spot, x_axis: Spot, y_axis: Spot) -> Transform {
-  Transform { x_axis, y_axis, shift: fixed - x_axis.scale(fixed.x) - y_axis.scale(fixed.y) }
-}
-
 pub fn Paper.new(pattern: Pattern) -> Paper {
   down = match pattern.grid {
     :square => vec2(0.0, 1.0)
@@ -50,14 +21,8 @@ pub fn Paper.new(pattern: Pattern) -> Paper {
   }
 
   unit = Paper { across: vec2(1.0, 0.0), down }
-  scale = tile_side / area(unit.outline(pattern.tile)).sqrt()
+  scale = tile_side / geometry.area(unit.outline(pattern.tile)).sqrt()
   Paper { across: unit.across.scale(scale), down: down.scale(scale) }
-}
-
-fn area(corners: [Spot]) -> F64 {
-  var doubled = 0.0
-  for i, corner in corners { doubled += corner.cross(corners[(i + 1) % corners.size]) }
-  doubled / 2.0
 }
 
 pub fn Paper.spot(self, point: Point) -> Spot {
@@ -101,17 +66,6 @@ pub fn Paper.tiles_between(self, pattern: Pattern, low: Spot, high: Spot) -> Lis
 
 // Whether the box around a tile overlaps the rectangle between two corners.
 fn Paper.overlaps(self, pattern: Pattern, tile: Motion, low: Spot, high: Spot) -> Bool {
-  (from, to) = bounds(pattern.tile.map(corner => @spot(tile.apply(corner))))
+  (from, to) = geometry.bounds(pattern.tile.map(corner => @spot(tile.apply(corner))))
   from.x < high.x and from.y < high.y and to.x > low.x and to.y > low.y
-}
-
-// Returns the top left and bottom right corners of the box around some spots.
-pub fn bounds(spots: [Spot]) -> (Spot, Spot) {
-  var low = spots[0], high = spots[0]
-  for spot in spots {
-    low = low.min(spot)
-    high = high.max(spot)
-  }
-
-  (low, high)
 }

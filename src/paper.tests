@@ -52,8 +52,3 @@ test "the first tile has the anchor inside it" {
   sheet = Paper(pattern)
   expect is_inside(sheet.spot(coloring.anchor), sheet.outline(pattern.tile))
 }
-
-test "a turn is clockwise about its center, and a mirror lies along its line" {
-  expect (turn(vec2(1.0, 2.0), 90.0).apply(vec2(4.0, 3.0)) - vec2(0.0, 5.0)).length() < 1e-9
-  expect (mirror(vec2(1.0, 2.0), 45.0).apply(vec2(4.0, 3.0)) - vec2(2.0, 5.0)).length() < 1e-9
-}

@@ -3,12 +3,13 @@ import markup
 import vectors { vec2 }
 import ./coloring { Coloring }
 import ./fitting
+import ./geometry { Spot, Transform }
 import ./groups { Pattern }
 import ./hull
 import ./motif { Motif }
 import ./motion { Motion }
 import ./palette { Palette }
-import ./paper { Paper, Spot, Transform }
+import ./paper { Paper }
 import ./svg_text { hex, matrix, number }
 import ./trades { Color }
 
@@ -96,7 +97,7 @@ pub fn Layout.holds_every_color(self, size: Spot) -> Bool {
 // Returns the box around a copy and its stroke, which is a pixel wide.
 fn Layout.ink_bounds(self, tile: Motion) -> (Spot, Spot) {
   move = @grid.transform(tile)
-  (low, high) = paper.bounds(@corners.map(corner => move.apply(corner)))
+  (low, high) = geometry.bounds(@corners.map(corner => move.apply(corner)))
   (low - vec2(0.5, 0.5), high + vec2(0.5, 0.5))
 }
 

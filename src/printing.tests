@@ -48,7 +48,7 @@ fn Choice.copies_around(self, print: Print) -> List<Drawn> {
 }
 
 fn ink_bounds(print: Print, drawn: Drawn) -> (Spot, Spot) {
-  (low, high) = paper.bounds(print.motif.map(corner => drawn.transform.apply(corner)))
+  (low, high) = geometry.bounds(print.motif.map(corner => drawn.transform.apply(corner)))
   rim = vec2(print.stroke_width, print.stroke_width).scale(0.5)
   (low - rim, high + rim)
 }

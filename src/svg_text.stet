@@ -1,6 +1,6 @@
 // Writes the values of SVG attributes.
 import colors
-import ./paper { Spot, Transform }
+import ./geometry { Spot, Transform }
 
 pub fn number(value: F64, places: Size = 4) -> Text {
   value.round_to(places).to_fixed(places).without_trailing_zeros()

@@ -1,8 +1,8 @@
 // These tests read the finished pictures back, and judge them only by what's drawn.
 import vectors { vec3 }
+import ./geometry { Spot }
 import ./groups { Group }
 import ./motif
-import ./paper { Spot }
 import ./testing/extra_moves { flips, turns, turns_but_the_half_turn }
 import ./testing/picture { Picture, are_alike, are_close, is_one_to_one }
 import ./testing/samples { first_picture, first_swatch, inks, pictures }
@@ -308,7 +308,7 @@ test "the sketches lie side by side, below the swatch and inside the picture" {
   var previous_right = 0.0
   for panel in shown.panels {
     corners = panel.sketch.first_tile + panel.sketch.moved_tile
-    (low, high) = paper.bounds(corners.map(corner => panel.sketch.placement.apply(corner)))
+    (low, high) = geometry.bounds(corners.map(corner => panel.sketch.placement.apply(corner)))
     expect previous_right < low.x and high.x < 960.0 and 960.0 < low.y and high.y < 1170.0
     expect (high - low).max_abs_component() > 100.0
     previous_right = high.x

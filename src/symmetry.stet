@@ -1,7 +1,7 @@
 // Tells whether a mirror or a turn lays an outline on itself.
 import vectors { vec2 }
+import ./geometry { Spot, Transform }
 import ./hull { Hull }
-import ./paper { Spot, Transform }
 
 // The outline is traced on a grid, which has this many cells along the outline's longer side.
 const cells_per_side = 1000
@@ -29,10 +29,10 @@ pub fn is_symmetric(corners: [Spot]) -> Bool {
   middle = Hull(tracing.dots).middle
   for step in 0..360 * steps_per_degree {
     degrees = F64(step) / F64(steps_per_degree)
-    if tracing.lands_on_itself(paper.mirror(middle, degrees / 2.0)) { return true }
+    if tracing.lands_on_itself(geometry.mirror(middle, degrees / 2.0)) { return true }
 
     // A slight turn would pass for any outline. Repeating a real one leads into this range.
-    if 120.0 <= degrees <= 180.0 and tracing.lands_on_itself(paper.turn(middle, degrees)) {
+    if 120.0 <= degrees <= 180.0 and tracing.lands_on_itself(geometry.turn(middle, degrees)) {
       return true
     }
   }
@@ -41,7 +41,7 @@ pub fn is_symmetric(corners: [Spot]) -> Bool {
 }
 
 fn Tracing.new(corners: [Spot]) -> Tracing {
-  (low, high) = paper.bounds(corners)
+  (low, high) = geometry.bounds(corners)
   scale = F64(cells_per_side) / (high - low).max_abs_component()
   var dots = List<Spot>(), has_dot = List.filled((cells_per_side + 1).pow(2), false)
   for i, corner in corners {

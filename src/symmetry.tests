@@ -34,7 +34,7 @@ test "any outline within a quarter of a percent of a mirror or a turn is symmetr
   exact = shapes.usable_motif(rosette.corners()) else return
   slip = 2.0 * 0.00124  // The longer side is 2, and may shrink a little.
   expect is_symmetric(List.filled_by(exact.corners.size, i => {
-    exact.corners[i] + paper.direction(F64(slips[i % slips.size]) * 360.0 / 256.0).scale(slip)
+    exact.corners[i] + geometry.direction(F64(slips[i % slips.size]) * 360.0 / 256.0).scale(slip)
   }))
 }
 

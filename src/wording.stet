@@ -1,7 +1,7 @@
 // Describes schemes in words.
+import ./geometry { Spot }
 import ./groups { Group, Pattern }
 import ./palette { Palette }
-import ./paper { Spot }
 import ./printing { Layout }
 import ./trades { ColorCount, Trade }
 

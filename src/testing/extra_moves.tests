@@ -3,7 +3,7 @@
 // Such a move takes the first copy onto some copy, and a move of the group brings that one back. So
 // it's enough to search the moves that flip or turn the first copy onto itself.
 import vectors { vec2 }
-import ../paper { Spot }
+import ../geometry { Spot }
 import ./picture { Picture, box_center, distance_to }
 
 // The nearby copies have their centers this close to the first one's, which is about two tiles.

@@ -1,6 +1,6 @@
 // Reads a finished SVG back, so that tests can judge it only by what's drawn.
 import vectors { vec2 }
-import ../paper { Spot, Transform }
+import ../geometry { Spot, Transform }
 
 // One copy of the motif.
 pub data Drawn { transform: Transform, fill: Text, stroke: Text }
@@ -185,7 +185,7 @@ pub fn is_one_to_one(pairs: [(Text, Text)]) -> Bool {
 }
 
 pub fn box_center(outline: [Spot]) -> Spot {
-  (low, high) = paper.bounds(outline)
+  (low, high) = geometry.bounds(outline)
   low.mix(high, 0.5)
 }
 

@@ -1,7 +1,7 @@
 // Motifs for the tests.
 import vectors { vec2 }
+import ../geometry { Spot }
 import ../motif { Motif }
-import ../paper { Spot }
 
 // These have no mirror and no turn.
 pub const wedge = "0,0 4,1 1,3"
