@@ -31,7 +31,7 @@ data Lean { degrees: Int, limits: List<Limit>, misses: List<F64> }
 
 // Takes the motif as it fills its tile, and tries it at each lean and in each place.
 fn set_askew(largest: [Spot], pattern: Pattern) -> List<Spot> {
-  tile = Paper(pattern).outline(pattern.tile)
+  tile = Tiling(pattern).outline(pattern.tile)
   tile_center = average(tile)
   shape = Hull(largest)
   centered = largest.map(corner => corner - shape.middle)
@@ -105,8 +105,8 @@ fn places_around(tile: [Spot]) -> List<Spot> {
 type Surroundings { neighbors: List<Transform>, targets: List<Transform> }
 
 fn Surroundings.new(pattern: Pattern, tile_center: Spot) -> Surroundings {
-  sheet = Paper(pattern)
-  moves = sheet.visible_tiles(pattern).map(tile => sheet.transform(tile))
+  tiling = Tiling(pattern)
+  moves = tiling.visible_tiles(pattern).map(tile => tiling.transform(tile))
   Surroundings {
     neighbors: moves.filter(
       move => (move.apply(tile_center) - tile_center).length() < neighborhood

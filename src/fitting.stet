@@ -6,7 +6,7 @@ import ./geometry { Spot, Transform, average }
 import ./groups { Pattern }
 import ./hull { Hull }
 import ./motif { Motif }
-import ./paper { Paper }
+import ./tiling { Tiling }
 
 // The space between the motif and its tile's edges, in pixels.
 const margin = 2.0
@@ -21,7 +21,7 @@ data Fit { center: Spot, scale: F64 }
 // One edge of the tile allows a fit if outward.dot(center) + extent * scale <= distance.
 data Limit { outward: Spot, extent: F64, distance: F64 }
 
-// Returns the motif's corners on paper.
+// Returns the motif's corners on the page.
 pub fn place(drawn: Motif, pattern: Pattern) -> List<Spot> {
   largest = fill_tile(drawn, pattern)
   if drawn.is_symmetric { set_askew(largest, pattern) } else { largest }
@@ -30,7 +30,7 @@ pub fn place(drawn: Motif, pattern: Pattern) -> List<Spot> {
 // Makes the motif as large as the tile allows. In a square tile it stays upright. The other tiles'
 // groups turn it every way in any case, so there it's turned to fit.
 fn fill_tile(drawn: Motif, pattern: Pattern) -> List<Spot> {
-  tile = Paper(pattern).outline(pattern.tile)
+  tile = Tiling(pattern).outline(pattern.tile)
   var corners = drawn.corners, best = largest_fit(corners, tile)
   if not pattern.has_square_tile() {
     for degrees in degrees_between_turns..360 by degrees_between_turns {

@@ -4,7 +4,7 @@ import ./testing/shapes { Rosette, Shape, wedge }
 
 fn expect_fit(drawn: Motif, group: Group) {
   pattern = group.pattern()
-  tile = Paper(pattern).outline(pattern.tile)
+  tile = Tiling(pattern).outline(pattern.tile)
   (largest, placed) = (fill_tile(drawn, pattern), place(drawn, pattern))
 
   // At its largest, it keeps clear of every edge, and comes right up to at least two.
@@ -81,7 +81,7 @@ test "the named shapes are set askew in every group" {
 // No motif has less room to lean and to move than one that leaves none of its tile empty.
 test "even a motif of the tile's own shape can be set askew" {
   pattern = each(Group.all).pattern()
-  tile = Paper(pattern).outline(pattern.tile)
+  tile = Tiling(pattern).outline(pattern.tile)
   largest = fill_tile(motif.parse(shapes.text(tile)), pattern)
   expect_askew(largest, set_askew(largest, pattern), tile)
 }

@@ -2,7 +2,7 @@ import math { tau }
 import vectors { vec2 }
 import ./geometry { Spot, Transform, average }
 import ./motion { stay }
-import ./paper { Paper }
+import ./tiling { Tiling }
 import ./testing/picture { are_close }
 
 // Returns the motion that a sequence of these moves comes to.
@@ -88,7 +88,7 @@ test "each group's moves make the group of that name" {
 
 expect Group.all.size == 17
 
-// Whether a name is true of a motion as the designer sees it, on paper, from the first tile.
+// Whether a name is true of a motion as the designer sees it, on the page, from the first tile.
 fn describes(name: Str, move: Transform, tile: [Spot]) -> Bool {
   axes = [move.x_axis, move.y_axis]
   is_next_door = tile.any(corner => is_within(move.apply(corner), tile))
@@ -186,11 +186,11 @@ fn is_on(side: Str, spot: Spot, tile: [Spot]) -> Bool {
 
 test "a move's name says what it does and where, and fits no other move of its group" {
   pattern = each(Group.all).pattern()
-  sheet = Paper(pattern)
-  tile = sheet.outline(pattern.tile)
+  tiling = Tiling(pattern)
+  tile = tiling.outline(pattern.tile)
   motions = nearby_motions(pattern)
   for named in pattern.moves {
-    fitting = motions.filter(other => describes(named.name, sheet.transform(other), tile))
+    fitting = motions.filter(other => describes(named.name, tiling.transform(other), tile))
     expect fitting == [named.motion]
   }
 }

@@ -34,8 +34,8 @@ fn Design.draw_panel(self, colored: Coloring, index: Size) -> Html {
 
 // Draws the first tile, and with a dashed edge, the tile that the move takes it to.
 fn Design.draw_sketch(self, colored: Coloring, move: Motion) -> Html {
-  first = @sheet.outline(@pattern.tile)
-  second = @sheet.outline(@pattern.tile.map(corner => move.apply(corner)))
+  first = @tiling.outline(@pattern.tile)
+  second = @tiling.outline(@pattern.tile.map(corner => move.apply(corner)))
   (low, high) = geometry.bounds(first + second)
   scale = sketch_side / (high - low).max_abs_component()
   shift = vec2(84.0, 14.0 + sketch_side / 2.0) - vec2(low.x, (low.y + high.y) / 2.0).scale(scale)

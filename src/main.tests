@@ -2,7 +2,7 @@
 import vectors { vec2 }
 import server/scenarios { CommandResult, read_file, run_command, write_file }
 import ./motion
-import ./paper { Paper }
+import ./tiling { Tiling }
 import ./testing/command {
   expect_list, expect_refused, failed_save, listed_files, refusal, run_tool, saved, with_motif,
 }
@@ -63,7 +63,7 @@ test "each saved swatch and its key show the scheme that's printed under its nam
   count = each(2..=4)
   first = each(0..count)
   pattern = group.pattern()
-  sheet = Paper(pattern)
+  tiling = Tiling(pattern)
   with_motif(wedge, () => {
     result = run_tool("{group.name} {names[..count].join(" ")} --first {names[first]}")
     expect result.exit_code == 0 and result.stderr == ""
@@ -85,13 +85,13 @@ test "each saved swatch and its key show the scheme that's printed under its nam
       shown = picture.parse(saved("out/{lines[0]}"))
       expect shown.title == "{group.name} in {count} colors, scheme {number + 1} of {printed.size}"
       expect shown.heading == shown.title
-      expect shown.color_of(sheet.transform(motion.stay)) == fills[first]
+      expect shown.color_of(tiling.transform(motion.stay)) == fills[first]
       for index, move in pattern.moves {
         arrows =
           List.filled_by(count, color => (fills[color], fills[printed[number][index][color]]))
         expect lines[index + 1].starts_with("  {move.name}: ")
         expect shown.panels[index].name == move.name and shown.panels[index].arrows == arrows
-        expect Set.of(shown.color_pairs(sheet.transform(move.motion))) == Set.of(arrows)
+        expect Set.of(shown.color_pairs(tiling.transform(move.motion))) == Set.of(arrows)
       }
     }
   })

@@ -9,8 +9,8 @@ import ./hull
 import ./motif { Motif }
 import ./motion { Motion }
 import ./palette { Palette }
-import ./paper { Paper }
 import ./svg_text { hex, matrix, number }
+import ./tiling { Tiling, tile_side }
 import ./trades { Color }
 
 // With a swatch's four decimal places, a turn would put a large motif out by a hundredth of a
@@ -25,7 +25,7 @@ pub type Layout {
   pattern: Pattern,
   colored: Coloring,
   inks: Palette,
-  grid: Paper,
+  tiling: Tiling,
   corners: List<Spot>,
   length: F64,  // This is between the two farthest corners.
   repeat: Spot,
@@ -39,17 +39,17 @@ pub fn Layout.new(
   colored: Coloring,
   motif_length: F64,
 ) -> Layout {
-  grid = Paper(pattern)
+  tiling = Tiling(pattern)
   corners = fitting.place(drawn, pattern)
   length = hull.diameter(corners)
   (right, down) = (pattern.grid.right, pattern.grid.down)
-  width = grid.spot(right).x * F64(colored.strides_to_repeat(right))
-  height = grid.spot(down).y * F64(colored.strides_to_repeat(down))
+  width = tiling.spot(right).x * F64(colored.strides_to_repeat(right))
+  height = tiling.spot(down).y * F64(colored.strides_to_repeat(down))
   Layout {
     pattern,
     colored,
     inks,
-    grid,
+    tiling,
     corners,
     length,
     repeat: vec2(width, height),
@@ -63,7 +63,7 @@ pub fn Layout.repeat_size(self) -> Spot { @repeat.scale(@millimeters_per_pixel) 
 
 // Every tile has one copy. The moves lead from any color to any other, so their shares are equal.
 pub fn Layout.copies_of_each_color(self) -> Int {
-  tiles = @repeat.x * @repeat.y / paper.tile_side.powi(2)
+  tiles = @repeat.x * @repeat.y / tile_side.powi(2)
   (tiles.round().to_int() else panic("a repeat is finite")) / @inks.count()
 }
 
@@ -84,7 +84,7 @@ pub fn Layout.holds_every_color(self, size: Spot) -> Bool {
   for tile in @tiles_on(size) {
     facing = Motion { ..tile, shift: motion.point(0, 0) }
     (low, high) = boxes.get_or_insert_by(facing, () => @ink_bounds(facing))
-    shift = @grid.spot(tile.shift)
+    shift = @tiling.spot(tile.shift)
     (from, to) = (low + shift, high + shift)
     if from.x >= 0.0 and from.y >= 0.0 and to.x <= limit.x and to.y <= limit.y {
       whole.add(@color_of(tile))
@@ -96,7 +96,7 @@ pub fn Layout.holds_every_color(self, size: Spot) -> Bool {
 
 // Returns the box around a copy and its stroke, which is a pixel wide.
 fn Layout.ink_bounds(self, tile: Motion) -> (Spot, Spot) {
-  move = @grid.transform(tile)
+  move = @tiling.transform(tile)
   (low, high) = geometry.bounds(@corners.map(corner => move.apply(corner)))
   (low - vec2(0.5, 0.5), high + vec2(0.5, 0.5))
 }
@@ -123,7 +123,7 @@ pub fn Layout.draw(self, size: Spot, title: Str) -> Text {
 }
 
 fn Layout.draw_copy(self, tile: Motion) -> Html {
-  move = @grid.transform(tile)
+  move = @tiling.transform(tile)
   scaled = Transform { ..move, shift: move.shift.scale(@millimeters_per_pixel) }
   ink = hex(@inks.inks[@color_of(tile)].value)
   """
@@ -133,7 +133,7 @@ fn Layout.draw_copy(self, tile: Motion) -> Html {
 }
 
 fn Layout.tiles_on(self, size: Spot) -> List<Motion> {
-  @grid.tiles_between(@pattern, vec2(0.0, 0.0), size.scale(1.0 / @millimeters_per_pixel))
+  @tiling.tiles_between(@pattern, vec2(0.0, 0.0), size.scale(1.0 / @millimeters_per_pixel))
 }
 
 fn Layout.color_of(self, tile: Motion) -> Color {

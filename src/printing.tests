@@ -26,11 +26,11 @@ fn Layout.read_back(self, size: Spot) -> Print { picture.parse_print(@draw(size,
 // It returns the copies on a print and for some way around it.
 fn Choice.copies_around(self, print: Print) -> List<Drawn> {
   pattern = @group.pattern()
-  grid = Paper(pattern)
+  tiling = Tiling(pattern)
   scale = print.stroke_width  // A swatch's stroke is a pixel wide.
   var colors = Map<Motion, Color>(), pending: List<(Motion, Color)> = [(motion.stay, @first)]
   while pending.pop() is some((tile, color)) {
-    is_far = grid.spot(tile.shift).length() > print.size.length() / scale + 400.0
+    is_far = tiling.spot(tile.shift).length() > print.size.length() / scale + 400.0
     if is_far or colors.has(tile) { continue }
 
     colors[tile] = color
@@ -41,7 +41,7 @@ fn Choice.copies_around(self, print: Print) -> List<Drawn> {
   }
 
   colors.map((tile, color) => {
-    move = grid.transform(tile)
+    move = tiling.transform(tile)
     transform = Transform { ..move, shift: move.shift.scale(scale) }
     Drawn { transform, fill: fills[color], stroke: fills[color] }
   })

@@ -10,14 +10,14 @@ import ./groups { Pattern }
 import ./motif { Motif }
 import ./motion { Motion }
 import ./palette { Palette }
-import ./paper { Paper, side }
 import ./svg_text { hex, matrix, number }
+import ./tiling { Tiling, side }
 import ./trades { Color }
 
 // Holds what all the swatches of one run have in common.
 pub type Design {
   pattern: Pattern,
-  sheet: Paper,
+  tiling: Tiling,
   tiles: List<Motion>,
   motif_points: Text,
   inks: Palette,
@@ -25,11 +25,11 @@ pub type Design {
 }
 
 pub fn Design.new(drawn: Motif, pattern: Pattern, inks: Palette) -> Design {
-  sheet = Paper(pattern)
+  tiling = Tiling(pattern)
   Design {
     pattern,
-    sheet,
-    tiles: sheet.visible_tiles(pattern),
+    tiling,
+    tiles: tiling.visible_tiles(pattern),
     motif_points: svg_text.points(fitting.place(drawn, pattern)),
     inks,
     background: inks.background(),
@@ -59,7 +59,7 @@ pub fn Design.draw(self, colored: Coloring, title: Str) -> Text {
 fn Design.draw_copy(self, colored: Coloring, tile: Motion) -> Html {
   color = colored.color_at(tile.apply(coloring.anchor)) else panic("every copy has a color")
   """
-    <use xlink:href="#motif" transform="{matrix(@sheet.transform(tile))}" fill="{@ink(color)}" stroke="{@ink(color)}"/>
+    <use xlink:href="#motif" transform="{matrix(@tiling.transform(tile))}" fill="{@ink(color)}" stroke="{@ink(color)}"/>
 
     """
 }

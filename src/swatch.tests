@@ -257,15 +257,15 @@ test "the search for other moves finds those that can't be helped" {
   expect extra_moves.find(disc, [flips], 0.1) is not none
 }
 
-// paper.tests shows that these tiles cover the swatch once.
+// tiling.tests shows that these tiles cover the swatch once.
 test "each tile on the swatch has one copy, which is moved as the tile is" {
   group = each(Group.all)
-  sheet = Paper(group.pattern())
-  tiles = sheet.visible_tiles(group.pattern())
+  tiling = Tiling(group.pattern())
+  tiles = tiling.visible_tiles(group.pattern())
   copies = first_picture(motif.parse(wedge), group).copies
   expect copies.size == tiles.size
   for tile in tiles {
-    expect copies.count(drawn => are_alike(drawn.transform, sheet.transform(tile))) == 1
+    expect copies.count(drawn => are_alike(drawn.transform, tiling.transform(tile))) == 1
   }
 }
 
@@ -283,17 +283,17 @@ test "a sketch shows the first copy and the moved one, as they are on the swatch
   group = each(Group.all)
   count = each(2..=4)
   pattern = group.pattern()
-  sheet = Paper(pattern)
-  tile = sheet.outline(pattern.tile)
+  tiling = Tiling(pattern)
+  tile = tiling.outline(pattern.tile)
   for shown in pictures(group, count, count - 1) {
     expect shown.panels.map(panel => panel.name) == pattern.moves.map(move => move.name)
     for index, panel in shown.panels {
-      move = sheet.transform(pattern.moves[index].motion)
+      move = tiling.transform(pattern.moves[index].motion)
       expect are_close(panel.sketch.first_tile, tile)
       expect are_close(panel.sketch.moved_tile, tile.map(corner => move.apply(corner)))
 
       [first, moved] = panel.sketch.copies else panic("a sketch has two copies")
-      expect are_alike(first.transform, sheet.transform(motion.stay))
+      expect are_alike(first.transform, tiling.transform(motion.stay))
       expect are_alike(moved.transform, move)
       expect first.fill == shown.color_of(first.transform)
       expect moved.fill == shown.color_of(move)

@@ -1,5 +1,5 @@
-// Lays a pattern's grid on paper. Lengths are in pixels, from the middle of the swatch, with y
-// down.
+// Lays a pattern's grid and its tiles on the page. Lengths are in pixels, from the middle of the
+// swatch, with y down.
 import vectors { vec2 }
 import ./geometry { Spot, Transform }
 import ./groups { Pattern }
@@ -12,26 +12,26 @@ pub const side = 960.0
 pub const tile_side = 80.0
 
 // Says where one step along each of the grid's axes leads.
-pub type Paper { across: Spot, down: Spot }
+pub type Tiling { across: Spot, down: Spot }
 
-pub fn Paper.new(pattern: Pattern) -> Paper {
+pub fn Tiling.new(pattern: Pattern) -> Tiling {
   down = match pattern.grid {
     :square => vec2(0.0, 1.0)
     :hexagonal => vec2(0.5, 0.75.sqrt())
   }
 
-  unit = Paper { across: vec2(1.0, 0.0), down }
+  unit = Tiling { across: vec2(1.0, 0.0), down }
   scale = tile_side / geometry.area(unit.outline(pattern.tile)).sqrt()
-  Paper { across: unit.across.scale(scale), down: down.scale(scale) }
+  Tiling { across: unit.across.scale(scale), down: down.scale(scale) }
 }
 
-pub fn Paper.spot(self, point: Point) -> Spot {
+pub fn Tiling.spot(self, point: Point) -> Spot {
   @across.scale(F64(point.x)) + @down.scale(F64(point.y))
 }
 
-pub fn Paper.outline(self, points: [Point]) -> List<Spot> { points.map(point => @spot(point)) }
+pub fn Tiling.outline(self, points: [Point]) -> List<Spot> { points.map(point => @spot(point)) }
 
-pub fn Paper.transform(self, m: Motion) -> Transform {
+pub fn Tiling.transform(self, m: Motion) -> Transform {
   moved_across = @spot(motion.point(m.xx, m.yx))
   moved_down = @spot(motion.point(m.xy, m.yy))
 
@@ -42,13 +42,13 @@ pub fn Paper.transform(self, m: Motion) -> Transform {
 }
 
 // Returns the motion that leads from the first tile to each tile that may show on the swatch.
-pub fn Paper.visible_tiles(self, pattern: Pattern) -> List<Motion> {
+pub fn Tiling.visible_tiles(self, pattern: Pattern) -> List<Motion> {
   corner = vec2(side / 2.0, side / 2.0)
   @tiles_between(pattern, -corner, corner)
 }
 
 // Does the same for any rectangle that has the middle in it or on its edge.
-pub fn Paper.tiles_between(self, pattern: Pattern, low: Spot, high: Spot) -> List<Motion> {
+pub fn Tiling.tiles_between(self, pattern: Pattern, low: Spot, high: Spot) -> List<Motion> {
   // The way to a tile at the edge may lead through tiles that are outside.
   detour = vec2(3.0 * tile_side, 3.0 * tile_side)
   steps = pattern.motions_both_ways()
@@ -65,7 +65,7 @@ pub fn Paper.tiles_between(self, pattern: Pattern, low: Spot, high: Spot) -> Lis
 }
 
 // Whether the box around a tile overlaps the rectangle between two corners.
-fn Paper.overlaps(self, pattern: Pattern, tile: Motion, low: Spot, high: Spot) -> Bool {
+fn Tiling.overlaps(self, pattern: Pattern, tile: Motion, low: Spot, high: Spot) -> Bool {
   (from, to) = geometry.bounds(pattern.tile.map(corner => @spot(tile.apply(corner))))
   from.x < high.x and from.y < high.y and to.x > low.x and to.y > low.y
 }

@@ -12,9 +12,9 @@ fn is_inside(spot: Spot, corners: [Spot]) -> Bool {
 
 test "every spot on the swatch is in exactly one tile" {
   pattern = each(Group.all).pattern()
-  sheet = Paper(pattern)
-  tiles = sheet.visible_tiles(pattern).map(tile => {
-    sheet.outline(pattern.tile).map(corner => sheet.transform(tile).apply(corner))
+  tiling = Tiling(pattern)
+  tiles = tiling.visible_tiles(pattern).map(tile => {
+    tiling.outline(pattern.tile).map(corner => tiling.transform(tile).apply(corner))
   })
 
   var rng = random.new(1)
@@ -29,26 +29,26 @@ test "every spot on the swatch is in exactly one tile" {
 
 test "no copy is stretched or skewed" {
   pattern = each(Group.all).pattern()
-  sheet = Paper(pattern)
-  for tile in sheet.visible_tiles(pattern) {
-    Transform { x_axis, y_axis, .. } = sheet.transform(tile)
+  tiling = Tiling(pattern)
+  for tile in tiling.visible_tiles(pattern) {
+    Transform { x_axis, y_axis, .. } = tiling.transform(tile)
     expect (x_axis.length() - 1.0).abs() < 1e-9 and (y_axis.length() - 1.0).abs() < 1e-9
     expect x_axis.dot(y_axis).abs() < 1e-9
   }
 }
 
-test "a motion does the same on paper as on the grid" (x: i8, y: i8) {
+test "a motion does the same on the page as on the grid" (x: i8, y: i8) {
   pattern = each(Group.all).pattern()
-  sheet = Paper(pattern)
+  tiling = Tiling(pattern)
   start = motion.point(x, y)
   for step in pattern.motions_both_ways() {
-    on_paper = sheet.transform(step).apply(sheet.spot(start))
-    expect (on_paper - sheet.spot(step.apply(start))).length() < 1e-9
+    on_page = tiling.transform(step).apply(tiling.spot(start))
+    expect (on_page - tiling.spot(step.apply(start))).length() < 1e-9
   }
 }
 
 test "the first tile has the anchor inside it" {
   pattern = each(Group.all).pattern()
-  sheet = Paper(pattern)
-  expect is_inside(sheet.spot(coloring.anchor), sheet.outline(pattern.tile))
+  tiling = Tiling(pattern)
+  expect is_inside(tiling.spot(coloring.anchor), tiling.outline(pattern.tile))
 }
