@@ -23,7 +23,7 @@ fn Design.draw_key(self, colored: Coloring, title: Str) -> Html {
 
 fn Design.draw_panel(self, colored: Coloring, index: Size) -> Html {
   move = @pattern.moves[index]
-  rows = List.filled_by(@inks.count(), color => @draw_trade(color, colored.scheme[index][color]))
+  rows = List.filled_by(@palette.count(), color => @draw_trade(color, colored.scheme[index][color]))
   """
     <g transform="translate({index * panel_width} 68)">
     <text font-size="15">{move.name}</text>
@@ -50,7 +50,7 @@ fn Design.draw_sketch(self, colored: Coloring, move: Motion) -> Html {
 
 // Draws an arrow between two dots, in the row of the first dot's color.
 fn Design.draw_trade(self, from: Color, to: Color) -> Html {
-  y = 70 + 26 * from - 13 * (@inks.count() - 1)
+  y = 70 + 26 * from - 13 * (@palette.count() - 1)
   """
     <circle cx="9" cy="{y}" r="9" fill="{@ink(from)}"/><path d="M24 {y}h20m-5-4l5 4l-5 4" fill="none" stroke="{@pen()}"/><circle cx="59" cy="{y}" r="9" fill="{@ink(to)}"/>
 
@@ -59,5 +59,5 @@ fn Design.draw_trade(self, from: Color, to: Color) -> Html {
 
 // Returns the color for lettering and lines.
 fn Design.pen(self) -> Str {
-  if @background.to_oklab().0 > 0.6 { "#2b2b33" } else { "#f4f1ea" }
+  if @paper.to_oklab().0 > 0.6 { "#2b2b33" } else { "#f4f1ea" }
 }

@@ -51,15 +51,15 @@ fn read_motif(path: Path) -> Motif {
 }
 
 fn read_palette(options: Options) -> Palette {
-  claim if succeeds and options.paper is some(name) { result.background() == colors.parse(name) }
+  claim if succeeds and options.paper is some(name) { result.paper() == colors.parse(name) }
 
-  var inks = palette.parse(options.colors)
-  if options.paper is some(name) { inks.choose_paper(name) }
-  inks
+  var chosen = palette.parse(options.colors)
+  if options.paper is some(name) { chosen.name_paper(name) }
+  chosen
 }
 
-fn first_color(options: Options, inks: Palette) -> Color {
-  if options.first is some(name) { inks.find(name) } else { 0 }
+fn first_color(options: Options, palette: Palette) -> Color {
+  if options.first is some(name) { palette.find(name) } else { 0 }
 }
 
 fn make_folder(folder: Path) {
@@ -115,12 +115,12 @@ data Collection {
   group: Group,
   pattern: Pattern,
   drawn: Motif,
-  inks: Palette,
+  palette: Palette,
   first: Color,
   found: List<Scheme>,
 }
 
-fn Collection.summary(self) -> Text { wording.summary(@group, @inks.count(), @found.size) }
+fn Collection.summary(self) -> Text { wording.summary(@group, @palette.count(), @found.size) }
 
 fn Collection.colored(self, index: Size) -> Coloring {
   coloring.spread(@pattern, @found[index], @first)
@@ -128,21 +128,21 @@ fn Collection.colored(self, index: Size) -> Coloring {
 }
 
 fn Collection.title(self, index: Size) -> Text {
-  "{@group.name} in {@inks.count()} colors, scheme {index + 1} of {@found.size}"
+  "{@group.name} in {@palette.count()} colors, scheme {index + 1} of {@found.size}"
 }
 
 fn Collection.file_name(self, index: Size, suffix: Str = "") -> Text {
-  "{@group.name}-{@inks.count()}-colors-{(index + 1).zero_pad(2)}{suffix}.svg"
+  "{@group.name}-{@palette.count()}-colors-{(index + 1).zero_pad(2)}{suffix}.svg"
 }
 
 fn Collection.move_lines(self, index: Size) -> List<Text> {
-  wording.scheme_lines(@pattern, @found[index], @inks)
+  wording.scheme_lines(@pattern, @found[index], @palette)
 }
 
 // Returns the list's entry for each file.
 fn Collection.save_swatches(self, folder: Path, motif_path: Path) -> List<Text> {
   make_folder(folder)
-  design = swatch.Design(@drawn, @pattern, @inks)
+  design = swatch.Design(@drawn, @pattern, @palette)
   var entries = List<Text>()
   for index in 0..@found.size {
     name = @file_name(index)
@@ -160,7 +160,7 @@ fn Collection.save_prints(self, wanted: Order, folder: Path, motif_path: Path) -
   }
 
   index = wanted.scheme_number - 1
-  var layout = printing.Layout(@drawn, @pattern, @inks, @colored(index), wanted.motif_length)
+  var layout = printing.Layout(@drawn, @pattern, @palette, @colored(index), wanted.motif_length)
   if wanted.roller is some(circumference) { layout.fit_roller(circumference) }
   if wanted.sheet is some(size) and not layout.holds_every_color(size) {
     fail Failure.bad_input("the sheet is too small to hold a whole copy of every color")
@@ -196,8 +196,8 @@ fn run(options: Options) {
 
   claim never uses files except [files.read, io.make_folders, file_details.make_folder, io.save]
 
-  inks = read_palette(options) catch e { fail Failure.bad_input(e.message()) }
-  first = first_color(options, inks) catch e { fail Failure.bad_input(e.message()) }
+  palette = read_palette(options) catch e { fail Failure.bad_input(e.message()) }
+  first = first_color(options, palette) catch e { fail Failure.bad_input(e.message()) }
   ordered = order.parse(options.print, options.size, options.roller, options.sheet) catch e {
     fail Failure.bad_input(e.message())
   }
@@ -205,8 +205,8 @@ fn run(options: Options) {
   motif_path = options.motif.path()
   drawn = read_motif(motif_path)
   pattern = options.group.pattern()
-  found = schemes.find(pattern, inks.count())
-  collection = Collection { group: options.group, pattern, drawn, inks, first, found }
+  found = schemes.find(pattern, palette.count())
+  collection = Collection { group: options.group, pattern, drawn, palette, first, found }
   if collection.found.is_empty() {
     Console.print(collection.summary())
     return

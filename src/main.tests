@@ -107,13 +107,13 @@ test "a saved swatch shows the polygon in the motif's file" with scenarios {
   })
 }
 
-test "a heart in pm gives seven different papers" with scenarios {
+test "a heart in pm gives seven different swatches" with scenarios {
   run_as_written()
   with_motif(Shape.heart.points, () => {
     expect run_tool("pm red teal").exit_code == 0
 
-    papers = List.filled_by(7, i => picture.parse(saved("out/pm-2-colors-0{i + 1}.svg")))
-    firsts = papers.map(shown => papers.find_where(other => shown.repeats(other)))
+    swatches = List.filled_by(7, i => picture.parse(saved("out/pm-2-colors-0{i + 1}.svg")))
+    firsts = swatches.map(shown => swatches.find_where(other => shown.repeats(other)))
     expect firsts == [0, 1, 2, 3, 4, 5, 6]
   })
 }
@@ -649,10 +649,10 @@ test "a repeat or a sheet never replaces the motif" with scenarios {
 const dark_pen = "#2b2b33"
 const light_pen = "#f4f1ea"
 
-fn expect_swatches_on(files: [Str], background: Str, pen: Str) {
+fn expect_swatches_on(files: [Str], paper: Str, pen: Str) {
   for name in files {
     shown = picture.parse(saved("out/{name}"))
-    expect shown.background == background and shown.pen == pen
+    expect shown.paper == paper and shown.pen == pen
   }
 }
 
@@ -764,7 +764,7 @@ test "--paper gives the paper of the repeat and the sheet" with scenarios {
   with_motif(flag, () => {
     expect_list("p6 red gold white {options}", expected)
     for name in listed_files(expected) {
-      expect picture.parse_print(saved("out/{name}")).background == "#141e46"
+      expect picture.parse_print(saved("out/{name}")).paper == "#141e46"
     }
   })
 }
@@ -882,7 +882,7 @@ test "an old sheet that's replaced isn't called old" with scenarios {
   with_old_sheet(() => {
     expected = "{repeat_list}\np6-2-colors-01-sheet.svg\n  sheet: 700.0 x 500.0 mm\n"
     expect_list("{repeat_on_white} --sheet 700x500", expected)
-    expect picture.parse_print(saved(sheet_path)).background == "#ffffff"
+    expect picture.parse_print(saved(sheet_path)).paper == "#ffffff"
   })
 }
 
@@ -915,18 +915,18 @@ test "in any three runs, old sheets are kept, and just a new repeat's is mention
       limit = if wanted == :sheet_that_fails { 10_000 } else { 1_000_000 }
       scenarios.main_host().edit_disk(disk => { disk.max_file_size = limit })
       before = sheets.map(name => read_file("out/{name}"))
-      background = "#00000{turn}"
-      result = run_tool("p1 red gold --paper {background} {options}")
+      paper = "#00000{turn}"
+      result = run_tool("p1 red gold --paper {paper} {options}")
       expect result.exit_code == (if wanted == :sheet_that_fails { 3 } else { 0 })
       if wanted != :swatches {
-        expect saved("out/p1-2-colors-0{chosen + 1}-repeat.svg").contains(background)
+        expect saved("out/p1-2-colors-0{chosen + 1}-repeat.svg").contains(paper)
       }
 
       said = result.stdout + result.stderr
       for scheme, name in sheets {
         is_beside_new_repeat = wanted != :swatches and scheme == chosen
         if is_beside_new_repeat and wanted == :sheet {
-          expect saved("out/{name}").contains(background) and not said.contains("earlier run")
+          expect saved("out/{name}").contains(paper) and not said.contains("earlier run")
         } else {
           expect read_file("out/{name}") == before[scheme]
           is_called_old = said.cut_text(name).1 is some(rest) and rest.contains("earlier run")

@@ -88,7 +88,7 @@ const royal_blue = colors.rgb(0x2f, 0x3f, 0xb0)
 
 // These are far apart, and there's one more of them than there can be inks, so one of them always
 // stands out from every ink.
-const backgrounds = [cream, midnight, kraft, mist, royal_blue]
+const papers = [cream, midnight, kraft, mist, royal_blue]
 
 const clear_distance = 0.1
 
@@ -98,11 +98,9 @@ const clear_contrast = 1.2
 // paper, that distance only counts if the ink or the paper has this much red, green or blue.
 const least_bright_channel = 64
 
-pub fn Palette.choose_paper(edit self, name: Str) {
+pub fn Palette.name_paper(edit self, name: Str) {
   claim @inks == old @inks
-  claim if succeeds {
-    @background() == colors.parse(name) and @background().alpha() == 255
-  }
+  claim if succeeds { @paper() == colors.parse(name) and @paper().alpha() == 255 }
 
   paper = parse_opaque(name)
   if @inks.first_where(ink => not stands_out(ink.value, paper)) is some(faint) {
@@ -117,7 +115,7 @@ fn stands_out(ink: colors.Color, paper: colors.Color) -> Bool {
   if ink == paper { return false }
 
   if contrast_ratio(ink, paper) >= clear_contrast { return true }
-  distance(ink, paper) >= clear_distance and not (is_near_black(ink) and is_near_black(paper))
+  oklab_distance(ink, paper) >= clear_distance and not (is_near_black(ink) and is_near_black(paper))
 }
 
 fn is_near_black(color: colors.Color) -> Bool {
@@ -138,34 +136,34 @@ fn light(channel: u8) -> F64 { colors.srgb_to_linear(F64(channel) / 255.0) }
 
 // Returns the paper that was named. With none, it's cream if every ink shows on that, or else the
 // paper on which the faintest ink shows best.
-pub fn Palette.background(self) -> colors.Color {
+pub fn Palette.paper(self) -> colors.Color {
   if @named_paper is some(paper) { return paper }
   if @least_distance(cream) >= clear_distance { return cream }
-  backgrounds.max_by(paper => @least_distance(paper)) else panic("there are no backgrounds")
+  papers.max_by(paper => @least_distance(paper)) else panic("there are no papers")
 }
 
 fn Palette.least_distance(self, paper: colors.Color) -> F64 {
-  @inks.map(ink => distance(ink.value, paper)).min() else panic("there are no inks")
+  @inks.map(ink => oklab_distance(ink.value, paper)).min() else panic("there are no inks")
 }
 
 // Returns how different two colors look, where black and white are 1 apart.
-fn distance(a: colors.Color, b: colors.Color) -> F64 { (oklab(a) - oklab(b)).length() }
+fn oklab_distance(a: colors.Color, b: colors.Color) -> F64 { (oklab(a) - oklab(b)).length() }
 
 fn oklab(color: colors.Color) -> vectors.Vec3<F64> {
   (lightness, red_green, yellow_blue) = color.to_oklab()
   vectors.vec3(lightness, red_green, yellow_blue)
 }
 
-test "no ink can be close to two backgrounds" {
-  for i, first in backgrounds {
-    for second in backgrounds[..i] { expect distance(first, second) > 2.0 * clear_distance }
+test "no ink can be close to two papers" {
+  for i, first in papers {
+    for second in papers[..i] { expect oklab_distance(first, second) > 2.0 * clear_distance }
   }
 }
 
-expect parse(["gold", "teal"]).background() == cream
-expect parse(["white", "teal"]).background() == midnight
-expect parse(["white", "black"]).background() == kraft
-expect parse(["#fbf6ea", "#161a26", "#7d6245", "#9fb4c4"]).background() == royal_blue
+expect parse(["gold", "teal"]).paper() == cream
+expect parse(["white", "teal"]).paper() == midnight
+expect parse(["white", "black"]).paper() == kraft
+expect parse(["#fbf6ea", "#161a26", "#7d6245", "#9fb4c4"]).paper() == royal_blue
 
 test "a paper that shows every ink is used as it's named" {
   (ink, paper) = each(
@@ -180,8 +178,8 @@ test "a paper that shows every ink is used as it's named" {
     ("#1a1a1a", "black"),
   )
   var chosen = parse(["teal", ink])
-  chosen.choose_paper(paper)
-  expect chosen.background() == colors.parse(paper)
+  chosen.name_paper(paper)
+  expect chosen.paper() == colors.parse(paper)
 }
 
 test "a paper that would hide an ink is refused" {
@@ -200,7 +198,7 @@ test "a paper that would hide an ink is refused" {
   var names: List<Text> = ["teal", "gold", "blue"]
   names.insert(each(0..=3), ink)
   var chosen = parse(names)
-  expect chosen.choose_paper(paper) fails Problem.hidden(_, _)
+  expect chosen.name_paper(paper) fails Problem.hidden(_, _)
 }
 
 test "a color that's too vivid for sRGB is clamped, as an ink or as a paper" {
@@ -208,8 +206,8 @@ test "a color that's too vivid for sRGB is clamped, as an ink or as a paper" {
   expect parse([vivid, "navy"]).inks[0].value == colors.parse(clamped)
 
   var chosen = parse(["white", "navy"])
-  chosen.choose_paper(vivid)
-  expect chosen.background() == colors.parse(clamped)
+  chosen.name_paper(vivid)
+  expect chosen.paper() == colors.parse(clamped)
 }
 
 expect parse(["teal", "#e4572e", "rgb(1 2 3)"]).count() == 3

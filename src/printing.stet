@@ -1,4 +1,4 @@
-// Draws a coloring's endless paper at its real size, from the middle of its swatch.
+// Draws a coloring's endless pattern at its real size, from the middle of its swatch.
 import markup
 import vectors { vec2 }
 import ./coloring { Coloring }
@@ -24,7 +24,7 @@ const float_error = 1e-12
 pub type Layout {
   pattern: Pattern,
   colored: Coloring,
-  inks: Palette,
+  palette: Palette,
   tiling: Tiling,
   corners: List<Spot>,
   length: F64,  // This is between the two farthest corners.
@@ -35,7 +35,7 @@ pub type Layout {
 pub fn Layout.new(
   drawn: Motif,
   pattern: Pattern,
-  inks: Palette,
+  palette: Palette,
   colored: Coloring,
   motif_length: F64,
 ) -> Layout {
@@ -48,7 +48,7 @@ pub fn Layout.new(
   Layout {
     pattern,
     colored,
-    inks,
+    palette,
     tiling,
     corners,
     length,
@@ -64,7 +64,7 @@ pub fn Layout.repeat_size(self) -> Spot { @repeat.scale(@millimeters_per_pixel) 
 // Every tile has one copy. The moves lead from any color to any other, so their shares are equal.
 pub fn Layout.copies_of_each_color(self) -> Int {
   tiles = @repeat.x * @repeat.y / tile_side.powi(2)
-  (tiles.round().to_int() else panic("a repeat is finite")) / @inks.count()
+  (tiles.round().to_int() else panic("a repeat is finite")) / @palette.count()
 }
 
 pub fn Layout.repeats_around(self, circumference: F64) -> Int {
@@ -91,7 +91,7 @@ pub fn Layout.holds_every_color(self, size: Spot) -> Bool {
     }
   }
 
-  whole.size == @inks.count()
+  whole.size == @palette.count()
 }
 
 // Returns the box around a copy and its stroke, which is a pixel wide.
@@ -113,7 +113,7 @@ pub fn Layout.draw(self, size: Spot, title: Str) -> Text {
     <polygon id="motif" points="{points}" stroke-width="{number(@millimeters_per_pixel, places)}" stroke-linejoin="round"/>
     <clipPath id="edge"><rect width="{width}" height="{height}"/></clipPath>
     </defs>
-    <rect width="{width}" height="{height}" fill="{hex(@inks.background())}"/>
+    <rect width="{width}" height="{height}" fill="{hex(@palette.paper())}"/>
     <g clip-path="url(#edge)">
     {copies}</g>
     </svg>
@@ -125,7 +125,7 @@ pub fn Layout.draw(self, size: Spot, title: Str) -> Text {
 fn Layout.draw_copy(self, tile: Motion) -> Html {
   move = @tiling.transform(tile)
   scaled = Transform { ..move, shift: move.shift.scale(@millimeters_per_pixel) }
-  ink = hex(@inks.inks[@color_of(tile)].value)
+  ink = hex(@palette.inks[@color_of(tile)].value)
   """
     <use xlink:href="#motif" transform="{matrix(scaled, places)}" fill="{ink}" stroke="{ink}"/>
 

@@ -22,8 +22,8 @@ fn Choice.layout(self, drawn: Motif, length: F64) -> Layout {
 
 fn Layout.read_back(self, size: Spot) -> Print { picture.parse_print(@draw(size, "A title")) }
 
-// This is a slow model of the endless paper, which makes the scheme's moves and trades one by one.
-// It returns the copies on a print and for some way around it.
+// This is a slow model of the endless pattern, which makes the scheme's moves and trades one by
+// one. It returns the copies on a print and for some way around it.
 fn Choice.copies_around(self, print: Print) -> List<Drawn> {
   pattern = @group.pattern()
   tiling = Tiling(pattern)
@@ -67,7 +67,7 @@ fn count_of(copies: [Drawn], wanted: Drawn) -> Int {
   })
 }
 
-fn Choice.expect_endless_paper(self, print: Print) {
+fn Choice.expect_endless_pattern(self, print: Print) {
   expected = @copies_around(print)
   for drawn in print.copies { expect count_of(expected, drawn) == 1 }
   for drawn in expected {
@@ -97,7 +97,7 @@ fn is_kept_by(repeat: Print, slide: Spot) -> Bool {
   true
 }
 
-test "every repeat is the smallest rectangle of its paper that joins up" {
+test "every repeat is the smallest rectangle of its pattern that joins up" {
   set_time_limit(120s)
 
   count = each(2..=4)
@@ -105,7 +105,7 @@ test "every repeat is the smallest rectangle of its paper that joins up" {
   for choice in choices(each(Group.all), count, each(0..count)) {
     layout = choice.layout(drawn, 42.5)
     repeat = layout.read_back(layout.repeat_size())
-    choice.expect_endless_paper(repeat)
+    choice.expect_endless_pattern(repeat)
     expect is_kept_by(repeat, vec2(0.0, 0.0))
 
     // A shorter slide would have to take the first copy to one of the others.
@@ -130,7 +130,7 @@ test "every repeat is the smallest rectangle of its paper that joins up" {
 fn expect_scaled_swatch(drawn: Motif, choice: Choice, length: F64) {
   layout = choice.layout(drawn, length)
   repeat = layout.read_back(layout.repeat_size())
-  shown = swatch.Design(drawn, layout.pattern, layout.inks).draw(layout.colored, "A title")
+  shown = swatch.Design(drawn, layout.pattern, layout.palette).draw(layout.colored, "A title")
   repeat.expect_swatch(picture.parse(shown))
   expect is_kept_by(repeat, vec2(0.0, 0.0))
   expect (repeat.motif_length() - length).abs() < 1e-6
@@ -191,13 +191,13 @@ test "the nearest whole number of repeats fits a roller, unstretched" (
   expect (after.size.x - scale * before.size.x).abs() < 1e-5
   expect (after.motif_length() - scale * before.motif_length()).abs() < 1e-5
   expect (after.motif_length() - layout.motif_length()).abs() < 1e-6
-  choice.expect_endless_paper(after)
+  choice.expect_endless_pattern(after)
 }
 
 type SheetSide = Int where 50 <= it <= 2000
 type CopiesAlong = Int where 1 <= it <= 12
 
-test "a sheet is the endless paper, and holds the colors that have an uncut copy" (
+test "a sheet is the endless pattern, and holds the colors that have an uncut copy" (
   group: Group,
   pick: u8,
   width: SheetSide,
@@ -210,7 +210,7 @@ test "a sheet is the endless paper, and holds the colors that have an uncut copy
   layout = choice.layout(motif.parse(flag), size.max_abs_component() / F64(copies_along))
   sheet = layout.read_back(size)
   expect sheet.size == size
-  choice.expect_endless_paper(sheet)
+  choice.expect_endless_pattern(sheet)
 
   uncut = sheet.copies.filter(drawn => {
     (low, high) = ink_bounds(sheet, drawn)

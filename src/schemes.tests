@@ -26,7 +26,7 @@ test "a renaming has to work for all the moves at once" {
   expect not is_renaming([forward, forward], [forward, backward], trades.all(3))
 }
 
-// The textbooks count two schemes as one if sliding, turning, flipping or stretching the paper
+// The textbooks count two schemes as one if sliding, turning, flipping or stretching the pattern
 // makes one into the other. These are the counts for two, three and four colors, as in Wieting's
 // "The Mathematical Theory of Chromatic Plane Ornaments".
 table textbook_counts(group: Group) -> [Int; 3] {
@@ -77,7 +77,7 @@ fn kind(m: Motion) -> (Int, Int, Bool) {
 }
 
 // Returns other choices of basic moves that obey the same rules and make the same group. Each is
-// what the basic moves become when the paper is moved or stretched.
+// what the basic moves become when the pattern is moved or stretched.
 fn other_basic_moves(pattern: Pattern) -> List<List<Route>> {
   basic = pattern.moves.map(move => move.motion)
   routes = short_routes(basic)

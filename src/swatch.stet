@@ -20,19 +20,19 @@ pub type Design {
   tiling: Tiling,
   tiles: List<Motion>,
   motif_points: Text,
-  inks: Palette,
-  background: colors.Color,
+  palette: Palette,
+  paper: colors.Color,
 }
 
-pub fn Design.new(drawn: Motif, pattern: Pattern, inks: Palette) -> Design {
+pub fn Design.new(drawn: Motif, pattern: Pattern, palette: Palette) -> Design {
   tiling = Tiling(pattern)
   Design {
     pattern,
     tiling,
     tiles: tiling.visible_tiles(pattern),
     motif_points: svg_text.points(fitting.place(drawn, pattern)),
-    inks,
-    background: inks.background(),
+    palette,
+    paper: palette.paper(),
   }
 }
 
@@ -46,7 +46,7 @@ pub fn Design.draw(self, colored: Coloring, title: Str) -> Text {
     <polygon id="motif" points="{@motif_points}" stroke-linejoin="round"/>
     <clipPath id="edge"><rect x="-{half}" y="-{half}" width="{size}" height="{size}"/></clipPath>
     </defs>
-    <rect width="100%" height="100%" fill="{hex(@background)}"/>
+    <rect width="100%" height="100%" fill="{hex(@paper)}"/>
     <g id="swatch" transform="translate({half} {half})" clip-path="url(#edge)">
     {copies}</g>
     {@draw_key(colored, title)}</svg>
@@ -64,4 +64,4 @@ fn Design.draw_copy(self, colored: Coloring, tile: Motion) -> Html {
     """
 }
 
-fn Design.ink(self, color: Color) -> Text { hex(@inks.inks[color].value) }
+fn Design.ink(self, color: Color) -> Text { hex(@palette.inks[color].value) }

@@ -51,7 +51,7 @@ test "no swatch of a heart or a star is an earlier one, slid sideways and rename
 }
 
 // Returns how different two colors look, where black and white are 1 apart.
-fn contrast(a: Str, b: Str) -> F64 {
+fn oklab_distance(a: Str, b: Str) -> F64 {
   first = (colors.parse(a) else panic("{a} isn't a color")).to_oklab()
   second = (colors.parse(b) else panic("{b} isn't a color")).to_oklab()
   vec3(first.0 - second.0, first.1 - second.1, first.2 - second.2).length()
@@ -82,7 +82,7 @@ expect contrast_ratio("white", "#f3e2c7").to_fixed(2) == "1.27"
 // This is the designer's rule for a paper that she names.
 fn is_easy_to_see(ink: Str, paper_name: Str) -> Bool {
   if contrast_ratio(ink, paper_name) >= 1.2 { return true }
-  contrast(ink, paper_name) >= 0.1
+  oklab_distance(ink, paper_name) >= 0.1
     and (channels_of(ink) + channels_of(paper_name)).any(channel => channel >= 64)
 }
 
@@ -92,25 +92,25 @@ fn expect_all_visible(names: [Text]) {
   shown = picture.parse(first_swatch(motif.parse(wedge), :p1, names))
   expect Set.of(shown.copies.map(drawn => drawn.fill)) == Set.of(names)
   expect shown.copies.all(drawn => drawn.stroke == drawn.fill)
-  expect names.all(name => contrast(name, shown.background) >= 0.1)
-  expect contrast(shown.pen, shown.background) >= 0.4
+  expect names.all(name => oklab_distance(name, shown.paper) >= 0.1)
+  expect oklab_distance(shown.pen, shown.paper) >= 0.4
 
-  expect papers.has(shown.background)
-  expect (shown.background == papers[0]) == names.all(name => contrast(name, papers[0]) >= 0.1)
+  expect papers.has(shown.paper)
+  expect (shown.paper == papers[0]) == names.all(name => oklab_distance(name, papers[0]) >= 0.1)
 
   // The designer may also name the paper that was picked for her. Only on the darkest can a color
   // miss her rule for a named paper.
   drawn = motif.parse(wedge)
-  if shown.background == papers[1] and not names.all(name => is_easy_to_see(name, papers[1])) {
-    expect first_swatch(drawn, :p1, names, shown.background) fails palette.Problem.hidden(_, _)
+  if shown.paper == papers[1] and not names.all(name => is_easy_to_see(name, papers[1])) {
+    expect first_swatch(drawn, :p1, names, shown.paper) fails palette.Problem.hidden(_, _)
   } else {
-    expect picture.parse(first_swatch(drawn, :p1, names, shown.background)) == shown
+    expect picture.parse(first_swatch(drawn, :p1, names, shown.paper)) == shown
   }
 }
 
 test "the command may pick a paper that it would refuse by name" {
   names: List<Text> = ["#ffffff", "#8e8b84", "#2f3fb0", "#000014"]
-  expect hex(palette.parse(names).background()) == papers[1]
+  expect hex(palette.parse(names).paper()) == papers[1]
   expect not is_easy_to_see("#000014", papers[1])
   expect_all_visible(names)
 }
@@ -152,10 +152,10 @@ test "any paper is drawn as it's named, unless it hides a color" (
 
   shown = picture.parse(first_swatch(drawn, :p1, names, paper_name))
   plain = picture.parse(first_swatch(drawn, :p1, names))
-  expect shown == Picture { ..plain, background: paper_name, pen: shown.pen }
+  expect shown == Picture { ..plain, paper: paper_name, pen: shown.pen }
 
   // A middle gray is about this far from both pens.
-  expect contrast(shown.pen, paper_name) >= 0.3
+  expect oklab_distance(shown.pen, paper_name) >= 0.3
 }
 
 // Generated colors seldom land on both sides of a limit, so this walks through each one.
@@ -167,7 +167,7 @@ test "a paper is accepted just when the color is easy to see on it" {
     ink = hex_of(List.filled_by(3, i => if (varied >> i) & 1 == 1 { level } else { behind[i] }))
     var chosen = palette.parse([ink, "#1fd12b"])
     is_accepted = {
-      chosen.choose_paper(paper_name)
+      chosen.name_paper(paper_name)
       true
     } catch :hidden(_, _) {
       false
@@ -203,7 +203,7 @@ test "the copies are drawn on the paper, in a square above the key" {
   expect lines[end + 1].starts_with(`<g id="key" transform="translate(24 960)" `)
 }
 
-test "the named shapes' paper misses every other move by 4 pixels" {
+test "the named shapes' pattern misses every other move by 4 pixels" {
   set_time_limit(120s)
 
   (shape, group) = (each(Shape.all), each(Group.all))

@@ -19,13 +19,13 @@ pub const askew_notice = "The motif is symmetric, so it's set askew in its tile.
 pub fn entry(file_name: Str, lines: [Text]) -> Text { "\n{file_name}\n  {lines.join("\n  ")}" }
 
 // Returns a line for each basic move.
-pub fn scheme_lines(pattern: Pattern, scheme: [Trade], inks: Palette) -> List<Text> {
-  List.filled_by(scheme.size, i => "{pattern.moves[i].name}: {trade_text(scheme[i], inks)}")
+pub fn scheme_lines(pattern: Pattern, scheme: [Trade], palette: Palette) -> List<Text> {
+  List.filled_by(scheme.size, i => "{pattern.moves[i].name}: {trade_text(scheme[i], palette)}")
 }
 
-fn trade_text(trade: Trade, inks: Palette) -> Text {
+fn trade_text(trade: Trade, palette: Palette) -> Text {
   parts = trades.cycles(trade).map(cycle => {
-    names = cycle.map(color => inks.name(color))
+    names = cycle.map(color => palette.name(color))
     if names.size == 2 { names.join(" <-> ") } else { "{names.join(" -> ")} -> {names[0]}" }
   })
 
@@ -70,8 +70,8 @@ test length_text {
 }
 
 test "a trade is described by its cycles" {
-  inks = palette.parse(["red", "gold", "teal", "navy"])
-  expect trade_text([0, 1, 2, 3], inks) == "no change"
-  expect trade_text([2, 3, 0, 1], inks) == "red <-> teal, gold <-> navy"
-  expect trade_text([0, 3, 1, 2], inks) == "gold -> navy -> teal -> gold"
+  chosen = palette.parse(["red", "gold", "teal", "navy"])
+  expect trade_text([0, 1, 2, 3], chosen) == "no change"
+  expect trade_text([2, 3, 0, 1], chosen) == "red <-> teal, gold <-> navy"
+  expect trade_text([0, 3, 1, 2], chosen) == "gold -> navy -> teal -> gold"
 }

@@ -69,7 +69,7 @@ pub proof fn routes_agree(colored: Coloring, a: [Step], b: [Step], start: Place,
 }
 
 // However many repeats are laid side by side, in two directions and either way along each, every
-// copy lands where the endless paper has one of the same color.
+// copy lands where the endless pattern has one of the same color.
 pub proof fn repeats_join(colored: Coloring, right: Point, down: Point, column: Int, row: Int) {
   spec across = column * colored.strides_to_repeat(right)
   spec below = row * colored.strides_to_repeat(down)

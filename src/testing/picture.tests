@@ -22,7 +22,7 @@ pub data Panel {
 
 pub data Picture {
   title: Text,
-  background: Text,
+  paper: Text,
   pen: Text,  // This is the color of the key's lettering.
   motif: List<Spot>,
   copies: List<Drawn>,
@@ -41,7 +41,7 @@ pub fn parse(svg: Str) -> Picture {
 
   Picture {
     title: between(svg, "<title>", "</title>"),
-    background: between(after(svg, "</defs>"), `fill="`, `"`),
+    paper: between(after(svg, "</defs>"), `fill="`, `"`),
     pen: between(key, `fill="`, `"`),
     motif: read_corners(after(svg, `<polygon id="motif"`)),
     copies: read_copies(between(svg, `<g id="swatch"`, "</g>")),
@@ -53,7 +53,7 @@ pub fn parse(svg: Str) -> Picture {
 // A repeat or a sheet. Its lengths are in millimeters.
 pub data Print {
   size: Spot,
-  background: Text,
+  paper: Text,
   motif: List<Spot>,
   stroke_width: F64,
   copies: List<Drawn>,
@@ -74,7 +74,7 @@ pub fn parse_print(svg: Str) -> Print {
   polygon = after(svg, `<polygon id="motif"`)
   Print {
     size: vec2(read_number(width), read_number(height)),
-    background: between(lines[6], `fill="`, `"`),
+    paper: between(lines[6], `fill="`, `"`),
     motif: read_corners(polygon),
     stroke_width: read_attribute(polygon, "stroke-width"),
     copies: read_copies(svg),
@@ -90,7 +90,7 @@ fn longest_distance(spots: [Spot]) -> F64 {
 // Expects the print to be a swatch, scaled about its middle, as far as they both reach.
 pub fn Print.expect_swatch(self, swatch: Picture) {
   scale = @motif_length() / longest_distance(swatch.motif)
-  expect @background == swatch.background and (@stroke_width / scale - 1.0).abs() < 1e-5
+  expect @paper == swatch.paper and (@stroke_width / scale - 1.0).abs() < 1e-5
   expect @motif.size == swatch.motif.size
   for i, corner in swatch.motif {
     expect (@motif[i].scale(1.0 / scale) - corner).length() < 1e-3

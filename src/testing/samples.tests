@@ -32,7 +32,7 @@ pub fn first_swatch(drawn: Motif, group: Group, names: [Text], paper_name: Str? 
   pattern = group.pattern()
   colored = coloring_of(group, schemes.find(pattern, names.size)[0], 0)
   var chosen = palette.parse(names)
-  if paper_name is some(name) { chosen.choose_paper(name) }
+  if paper_name is some(name) { chosen.name_paper(name) }
   Design(drawn, pattern, chosen).draw(colored, "A title")
 }
 
