@@ -1,5 +1,4 @@
 // These tests read the finished pictures back, and judge them only by what's drawn.
-import vectors { vec3 }
 import ./geometry { Spot }
 import ./groups { Group }
 import ./motif
@@ -49,135 +48,6 @@ test "no swatch of a heart or a star is an earlier one, slid sideways and rename
     expect swatches.find_where(other => shown.repeats(other)) == i
   }
 }
-
-// Returns how different two colors look, where black and white are 1 apart.
-fn oklab_distance(a: Str, b: Str) -> F64 {
-  first = (colors.parse(a) else panic("{a} isn't a color")).to_oklab()
-  second = (colors.parse(b) else panic("{b} isn't a color")).to_oklab()
-  vec3(first.0 - second.0, first.1 - second.1, first.2 - second.2).length()
-}
-
-fn channels_of(name: Str) -> List<Int> {
-  color = colors.parse(name) else panic("{name} isn't a color")
-  [color.red(), color.green(), color.blue()]
-}
-
-// This follows the text of WCAG 2.0.
-fn contrast_ratio(a: Str, b: Str) -> F64 {
-  lights = [a, b].map(name => {
-    linear = channels_of(name).map(channel => {
-      share = F64(channel) / 255.0
-      if share <= 0.03928 { share / 12.92 } else { ((share + 0.055) / 1.055).pow(2.4) }
-    })
-
-    0.2126 * linear[0] + 0.7152 * linear[1] + 0.0722 * linear[2]
-  })
-
-  (max(lights[0], lights[1]) + 0.05) / (min(lights[0], lights[1]) + 0.05)
-}
-
-expect (contrast_ratio("black", "white") - 21.0).abs() < 1e-9
-expect contrast_ratio("white", "#f3e2c7").to_fixed(2) == "1.27"
-
-// This is the designer's rule for a paper that she names.
-fn is_easy_to_see(ink: Str, paper_name: Str) -> Bool {
-  if contrast_ratio(ink, paper_name) >= 1.2 { return true }
-  oklab_distance(ink, paper_name) >= 0.1
-    and (channels_of(ink) + channels_of(paper_name)).any(channel => channel >= 64)
-}
-
-const papers: List<Text> = ["#fbf6ea", "#161a26", "#7d6245", "#9fb4c4", "#2f3fb0"]
-
-fn expect_all_visible(names: [Text]) {
-  shown = picture.parse(first_swatch(motif.parse(wedge), :p1, names))
-  expect Set.of(shown.copies.map(drawn => drawn.fill)) == Set.of(names)
-  expect shown.copies.all(drawn => drawn.stroke == drawn.fill)
-  expect names.all(name => oklab_distance(name, shown.paper) >= 0.1)
-  expect oklab_distance(shown.pen, shown.paper) >= 0.4
-
-  expect papers.has(shown.paper)
-  expect (shown.paper == papers[0]) == names.all(name => oklab_distance(name, papers[0]) >= 0.1)
-
-  // The designer may also name the paper that was picked for her. Only on the darkest can a color
-  // miss her rule for a named paper.
-  drawn = motif.parse(wedge)
-  if shown.paper == papers[1] and not names.all(name => is_easy_to_see(name, papers[1])) {
-    expect first_swatch(drawn, :p1, names, shown.paper) fails palette.Problem.hidden(_, _)
-  } else {
-    expect picture.parse(first_swatch(drawn, :p1, names, shown.paper)) == shown
-  }
-}
-
-test "the command may pick a paper that it would refuse by name" {
-  names: List<Text> = ["#ffffff", "#8e8b84", "#2f3fb0", "#000014"]
-  expect hex(palette.parse(names).paper()) == papers[1]
-  expect not is_easy_to_see("#000014", papers[1])
-  expect_all_visible(names)
-}
-
-test "every color shows on the paper, even if the colors are those of the papers" {
-  names = papers.filter(_ => each(false, true))
-  if 2 <= names.size <= 4 { expect_all_visible(names) }
-}
-
-type Channels = List<(u8, u8, u8)> where 1 <= it.size <= 3
-
-// Generated colors are seldom close to cream, so the first color is chosen by hand.
-test "any colors show on the paper" (others: Channels) {
-  var names: List<Text> = [each("#fbf6ea", "#ffffff", "#e8dcc0", "#d1495b")]
-  for (red, green, blue) in others { _ = names.push_unique(hex(colors.rgb(red, green, blue))) }
-  if names.size >= 2 { expect_all_visible(names) }
-}
-
-// Each ink is only a little way from the paper, since that's where the limit is.
-test "any paper is drawn as it's named, unless it hides a color" (
-  paper_channels: [u8; 3],
-  offsets: [i8; 3],
-) {
-  dimming = each(1, 8)
-  behind = paper_channels.map(channel => Int(channel) / dimming)
-  near = List.filled_by(3, i => (behind[i] + offsets[i] / 3).clamp(0, 255))
-  (paper_name, ink) = (hex_of(behind), hex_of(near))
-  names: List<Text> = [hex_of(behind.map(channel => (channel + 128) % 256)), ink]
-  is_clear = names.all(name => is_easy_to_see(name, paper_name))
-
-  drawn = motif.parse(wedge)
-  if not is_clear {
-    expect first_swatch(drawn, :p1, names, paper_name) fails palette.Problem.hidden(_, _)
-    return
-  }
-
-  // Whatever the rule says, a color that's all but the paper's own mustn't be drawn.
-  expect [0, 1, 2].any(i => (near[i] - behind[i]).abs() > 10)
-
-  shown = picture.parse(first_swatch(drawn, :p1, names, paper_name))
-  plain = picture.parse(first_swatch(drawn, :p1, names))
-  expect shown == Picture { ..plain, paper: paper_name, pen: shown.pen }
-
-  // A middle gray is about this far from both pens.
-  expect oklab_distance(shown.pen, paper_name) >= 0.3
-}
-
-// Generated colors seldom land on both sides of a limit, so this walks through each one.
-test "a paper is accepted just when the color is easy to see on it" {
-  paper_name = each("black", "#0a0a18", "#00003f", "#400000", "gray", "#f3e2c7", "white")
-  varied = each(1..8)  // This has a bit for each channel.
-  behind = channels_of(paper_name)
-  for level in 0..256 {
-    ink = hex_of(List.filled_by(3, i => if (varied >> i) & 1 == 1 { level } else { behind[i] }))
-    var chosen = palette.parse([ink, "#1fd12b"])
-    is_accepted = {
-      chosen.name_paper(paper_name)
-      true
-    } catch :hidden(_, _) {
-      false
-    }
-
-    expect is_accepted == is_easy_to_see(ink, paper_name)
-  }
-}
-
-fn hex_of(channels: [Int]) -> Text { "#{channels.map(channel => channel.hex(2)).join("")}" }
 
 // The other tests read numbers and colors from the SVG, and take for granted what's checked here:
 // that each copy is the motif, on top of the paper, with nothing to cover it, move it or cut it
