@@ -4,6 +4,7 @@ import file_details
 import io
 import system
 import ./coloring { Coloring }
+import ./design { Design }
 import ./groups { Group, Pattern }
 import ./motif { Motif }
 import ./order { Order }
@@ -122,6 +123,8 @@ data Collection {
 
 fn Collection.summary(self) -> Text { wording.summary(@group, @palette.count(), @found.size) }
 
+fn Collection.design(self) -> Design { Design(@drawn, @pattern, @palette) }
+
 fn Collection.colored(self, index: Size) -> Coloring {
   coloring.spread(@pattern, @found[index], @first)
     else panic("a scheme that respects the rules has a coloring")
@@ -142,11 +145,11 @@ fn Collection.move_lines(self, index: Size) -> List<Text> {
 // Returns the list's entry for each file.
 fn Collection.save_swatches(self, folder: Path, motif_path: Path) -> List<Text> {
   make_folder(folder)
-  design = swatch.Design(@drawn, @pattern, @palette)
+  template = swatch.Template(@design())
   var entries = List<Text>()
   for index in 0..@found.size {
     name = @file_name(index)
-    save_svg("{folder}/{name}", design.draw(@colored(index), @title(index)), motif_path)
+    save_svg("{folder}/{name}", template.draw(@colored(index), @title(index)), motif_path)
     entries.push(wording.entry(name, @move_lines(index)))
   }
 
@@ -160,7 +163,7 @@ fn Collection.save_prints(self, wanted: Order, folder: Path, motif_path: Path) -
   }
 
   index = wanted.scheme_number - 1
-  var layout = printing.Layout(@drawn, @pattern, @palette, @colored(index), wanted.motif_length)
+  var layout = printing.Layout(@design(), @colored(index), wanted.motif_length)
   if wanted.roller is some(circumference) { layout.fit_roller(circumference) }
   if wanted.sheet is some(size) and not layout.holds_every_color(size) {
     fail Failure.bad_input("the sheet is too small to hold a whole copy of every color")

@@ -2,55 +2,34 @@
 import markup
 import vectors { vec2 }
 import ./coloring { Coloring }
-import ./fitting
-import ./geometry { Spot, Transform }
-import ./groups { Pattern }
+import ./design { Design, Units, color_of_copy }
+import ./geometry { Spot }
 import ./hull
-import ./motif { Motif }
 import ./motion { Motion }
-import ./palette { Palette }
-import ./svg_text { hex, matrix, number }
-import ./tiling { Tiling, tile_side }
+import ./svg_text { hex, number }
+import ./tiling { tile_side }
 import ./trades { Color }
-
-// With a swatch's four decimal places, a turn would put a large motif out by a hundredth of a
-// millimeter.
-const places = 7
 
 // A computed length that's within this share of a limit is taken to be exactly on it.
 const float_error = 1e-12
 
 // The fields are in the swatch's pixels. The public functions take and return millimeters.
 pub type Layout {
-  pattern: Pattern,
+  design: Design,
   colored: Coloring,
-  palette: Palette,
-  tiling: Tiling,
-  corners: List<Spot>,
-  length: F64,  // This is between the two farthest corners.
+  length: F64,  // This is between the motif's two farthest corners.
   repeat: Spot,
   millimeters_per_pixel: F64,
 }
 
-pub fn Layout.new(
-  drawn: Motif,
-  pattern: Pattern,
-  palette: Palette,
-  colored: Coloring,
-  motif_length: F64,
-) -> Layout {
-  tiling = Tiling(pattern)
-  corners = fitting.place(drawn, pattern)
-  length = hull.diameter(corners)
-  (right, down) = (pattern.grid.right, pattern.grid.down)
-  width = tiling.spot(right).x * F64(colored.strides_to_repeat(right))
-  height = tiling.spot(down).y * F64(colored.strides_to_repeat(down))
+pub fn Layout.new(take design: Design, colored: Coloring, motif_length: F64) -> Layout {
+  length = hull.diameter(design.corners)
+  (right, down) = (design.pattern.grid.right, design.pattern.grid.down)
+  width = design.tiling.spot(right).x * F64(colored.strides_to_repeat(right))
+  height = design.tiling.spot(down).y * F64(colored.strides_to_repeat(down))
   Layout {
-    pattern,
+    design,
     colored,
-    palette,
-    tiling,
-    corners,
     length,
     repeat: vec2(width, height),
     millimeters_per_pixel: motif_length / length,
@@ -64,7 +43,7 @@ pub fn Layout.repeat_size(self) -> Spot { @repeat.scale(@millimeters_per_pixel) 
 // Every tile has one copy. The moves lead from any color to any other, so their shares are equal.
 pub fn Layout.copies_of_each_color(self) -> Int {
   tiles = @repeat.x * @repeat.y / tile_side.powi(2)
-  (tiles.round().to_int() else panic("a repeat is finite")) / @palette.count()
+  (tiles.round().to_int() else panic("a repeat is finite")) / @design.palette.count()
 }
 
 pub fn Layout.repeats_around(self, circumference: F64) -> Int {
@@ -83,37 +62,30 @@ pub fn Layout.holds_every_color(self, size: Spot) -> Bool {
   var boxes = Map<Motion, (Spot, Spot)>(), whole = Set<Color>()
   for tile in @tiles_on(size) {
     facing = Motion { ..tile, shift: motion.point(0, 0) }
-    (low, high) = boxes.get_or_insert_by(facing, () => @ink_bounds(facing))
-    shift = @tiling.spot(tile.shift)
+    (low, high) = boxes.get_or_insert_by(facing, () => @design.ink_bounds(facing))
+    shift = @design.tiling.spot(tile.shift)
     (from, to) = (low + shift, high + shift)
     if from.x >= 0.0 and from.y >= 0.0 and to.x <= limit.x and to.y <= limit.y {
-      whole.add(@color_of(tile))
+      whole.add(color_of_copy(@colored, tile))
     }
   }
 
-  whole.size == @palette.count()
-}
-
-// Returns the box around a copy and its stroke, which is a pixel wide.
-fn Layout.ink_bounds(self, tile: Motion) -> (Spot, Spot) {
-  move = @tiling.transform(tile)
-  (low, high) = geometry.bounds(@corners.map(corner => move.apply(corner)))
-  (low - vec2(0.5, 0.5), high + vec2(0.5, 0.5))
+  whole.size == @design.palette.count()
 }
 
 // Draws a rectangle of this size, whose top left corner is the swatch's middle.
 pub fn Layout.draw(self, size: Spot, title: Str) -> Text {
-  (width, height) = (number(size.x, places), number(size.y, places))
-  points = svg_text.points(@corners.map(corner => corner.scale(@millimeters_per_pixel)), places)
-  copies = @tiles_on(size).map(tile => @draw_copy(tile))
+  units = Units.millimeters(@millimeters_per_pixel)
+  (width, height) = (number(size.x, units.places()), number(size.y, units.places()))
+  copies = @tiles_on(size).map(tile => @design.draw_copy(@colored, tile, units))
   picture: Html = """
     <svg xmlns="http://www.w3.org/2000/svg" xmlns:xlink="http://www.w3.org/1999/xlink" width="{width}mm" height="{height}mm" viewBox="0 0 {width} {height}">
     <title>{title}</title>
     <defs>
-    <polygon id="motif" points="{points}" stroke-width="{number(@millimeters_per_pixel, places)}" stroke-linejoin="round"/>
+    {@design.draw_motif(units)}
     <clipPath id="edge"><rect width="{width}" height="{height}"/></clipPath>
     </defs>
-    <rect width="{width}" height="{height}" fill="{hex(@palette.paper())}"/>
+    <rect width="{width}" height="{height}" fill="{hex(@design.paper)}"/>
     <g clip-path="url(#edge)">
     {copies}</g>
     </svg>
@@ -122,22 +94,12 @@ pub fn Layout.draw(self, size: Spot, title: Str) -> Text {
   picture.xml()
 }
 
-fn Layout.draw_copy(self, tile: Motion) -> Html {
-  move = @tiling.transform(tile)
-  scaled = Transform { ..move, shift: move.shift.scale(@millimeters_per_pixel) }
-  ink = hex(@palette.inks[@color_of(tile)].value)
-  """
-    <use xlink:href="#motif" transform="{matrix(scaled, places)}" fill="{ink}" stroke="{ink}"/>
-
-    """
-}
-
 fn Layout.tiles_on(self, size: Spot) -> List<Motion> {
-  @tiling.tiles_between(@pattern, vec2(0.0, 0.0), size.scale(1.0 / @millimeters_per_pixel))
-}
-
-fn Layout.color_of(self, tile: Motion) -> Color {
-  @colored.color_at(tile.apply(coloring.anchor)) else panic("every copy has a color")
+  @design.tiling.tiles_between(
+    @design.pattern,
+    vec2(0.0, 0.0),
+    size.scale(1.0 / @millimeters_per_pixel),
+  )
 }
 
 // A number that should be exactly on a half may be computed a hair short of it, and still goes up.

@@ -1,8 +1,11 @@
 // These tests read the finished prints back, and judge them only by what's drawn.
+import ./geometry { Transform }
 import ./groups { Group }
-import ./motif
+import ./motif { Motif }
+import ./palette
 import ./schemes { Scheme }
 import ./swatch
+import ./tiling { Tiling }
 import ./trades
 import ./testing/picture { Drawn, Print, are_alike }
 import ./testing/samples { coloring_of, fewest_colors }
@@ -17,7 +20,7 @@ fn choices(group: Group, count: Int, first: Color) -> List<Choice> {
 
 fn Choice.layout(self, drawn: Motif, length: F64) -> Layout {
   colored = coloring_of(@group, @scheme, @first)
-  Layout(drawn, @group.pattern(), palette.parse(fills[..@count]), colored, length)
+  Layout(Design(drawn, @group.pattern(), palette.parse(fills[..@count])), colored, length)
 }
 
 fn Layout.read_back(self, size: Spot) -> Print { picture.parse_print(@draw(size, "A title")) }
@@ -130,7 +133,7 @@ test "every repeat is the smallest rectangle of its pattern that joins up" {
 fn expect_scaled_swatch(drawn: Motif, choice: Choice, length: F64) {
   layout = choice.layout(drawn, length)
   repeat = layout.read_back(layout.repeat_size())
-  shown = swatch.Design(drawn, layout.pattern, layout.palette).draw(layout.colored, "A title")
+  shown = swatch.Template(layout.design).draw(layout.colored, "A title")
   repeat.expect_swatch(picture.parse(shown))
   expect is_kept_by(repeat, vec2(0.0, 0.0))
   expect (repeat.motif_length() - length).abs() < 1e-6
@@ -225,4 +228,9 @@ test "a sheet may end just where the ink of its last color does" {
   layout = fin_layout(76.0)
   expect layout.holds_every_color(vec2(78.5, 215.7))
   expect not layout.holds_every_color(each(vec2(78.499, 2000.0), vec2(2000.0, 215.699)))
+}
+
+test "a print gives its line's width, even when that's SVG's default" {
+  layout = fin_layout(76.0)
+  expect layout.read_back(layout.repeat_size()).stroke_width == 1.0
 }

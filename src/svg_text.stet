@@ -2,15 +2,18 @@
 import colors
 import ./geometry { Spot, Transform }
 
-pub fn number(value: F64, places: Size = 4) -> Text {
+// A length in pixels is written with this many decimal places.
+pub const pixel_places = 4
+
+pub fn number(value: F64, places: Size = pixel_places) -> Text {
   value.round_to(places).to_fixed(places).without_trailing_zeros()
 }
 
-pub fn points(spots: [Spot], places: Size = 4) -> Text {
+pub fn points(spots: [Spot], places: Size = pixel_places) -> Text {
   spots.map(spot => "{number(spot.x, places)},{number(spot.y, places)}").join(" ")
 }
 
-pub fn matrix(transform: Transform, places: Size = 4) -> Text {
+pub fn matrix(transform: Transform, places: Size = pixel_places) -> Text {
   "matrix({points([transform.x_axis, transform.y_axis, transform.shift], places)})"
 }
 

@@ -2,6 +2,7 @@
 import ./geometry { Spot }
 import ./groups { Group }
 import ./motif
+import ./tiling { Tiling }
 import ./testing/extra_moves { flips, turns, turns_but_the_half_turn }
 import ./testing/picture { Picture, are_alike, are_close, is_one_to_one }
 import ./testing/samples { first_picture, first_swatch, inks, pictures }

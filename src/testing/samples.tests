@@ -1,10 +1,11 @@
 // Draws swatches without running the command.
 import ../coloring { Coloring }
+import ../design { Design }
 import ../groups { Group }
 import ../motif { Motif }
 import ../palette
 import ../schemes
-import ../swatch { Design }
+import ../swatch { Template }
 import ../trades { Color, ColorCount }
 import ./picture { Picture }
 import ./shapes { wedge }
@@ -22,9 +23,9 @@ pub fn coloring_of(group: Group, scheme: schemes.Scheme, first: Color) -> Colori
 
 pub fn pictures(group: Group, count: Int, first: Color = 0, points: Str = wedge) -> List<Picture> {
   pattern = group.pattern()
-  design = Design(motif.parse(points), pattern, palette.parse(inks[..count]))
+  template = Template(Design(motif.parse(points), pattern, palette.parse(inks[..count])))
   schemes.find(pattern, count).map(scheme => {
-    picture.parse(design.draw(coloring_of(group, scheme, first), "A title"))
+    picture.parse(template.draw(coloring_of(group, scheme, first), "A title"))
   })
 }
 
@@ -33,7 +34,7 @@ pub fn first_swatch(drawn: Motif, group: Group, names: [Text], paper_name: Str? 
   colored = coloring_of(group, schemes.find(pattern, names.size)[0], 0)
   var chosen = palette.parse(names)
   if paper_name is some(name) { chosen.name_paper(name) }
-  Design(drawn, pattern, chosen).draw(colored, "A title")
+  Template(Design(drawn, pattern, chosen)).draw(colored, "A title")
 }
 
 pub fn first_picture(drawn: Motif, group: Group) -> Picture {
