@@ -1,5 +1,4 @@
 import cli
-import colors
 import file_details
 import io
 import system
@@ -7,6 +6,7 @@ import ./coloring { Coloring }
 import ./design { Design }
 import ./groups { Group, Pattern }
 import ./motif { Motif }
+import ./options { Options }
 import ./order { Order }
 import ./palette { Palette }
 import ./printing
@@ -15,52 +15,12 @@ import ./swatch
 import ./trades { Color }
 import ./wording
 
-// Repeats a motif under a wallpaper group, and saves an SVG swatch for each scheme in which every
-// turn, slide or reflection trades the colors consistently.
-data Options {
-  motif: cli.File,     // a text file with the polygon's corners, as in 0,0 4,0 0,2
-  group: Group,        // p1 p2 pm pg cm pmm pmg pgg cmm p4 p4m p4g p3 p3m1 p31m p6 or p6m
-  colors: List<Text>,  // two to four CSS colors, such as teal or '#e4572e'
-  out: cli.File,       // the folder for the SVG files
-  first: Text?,        // the first copy's color, which is one of the COLORs (default: the first)
-  paper: Text?,        // the CSS color behind the copies (default: one that suits the COLORs)
-  print: Text?,        // save this scheme's repeat for the printer, in place of the swatches
-  size: Text?,         // the printed motif's length, from 10 to 500 millimeters
-  roller: Text?,       // rescale so that whole repeats fit this circumference, from 100 to 2000
-  sheet: Text?,        // also save a whole sheet, with each side from 50 to 2000
-}
-
-Options is cli.Cli {
-  motif as "MOTIF",
-  group as "GROUP",
-  colors as "COLOR",
-  out as "-o --out FOLDER",
-  first as "--first COLOR",
-  paper as "--paper COLOR",
-  print as "--print N",
-  size as "--size MM",
-  roller as "--roller MM",
-  sheet as "--sheet WIDTHxHEIGHT"
-}
-
 // Each case holds the message for the user.
 type Failure = bad_input(Text) | write_failed(Text)
 
 fn read_motif(path: Path) -> Motif {
   text = io.read_text(path) catch e { fail Failure.bad_input(e.unquoted()) }
   motif.parse(text) catch e { fail Failure.bad_input("{path}: {e.message()}") }
-}
-
-fn read_palette(options: Options) -> Palette {
-  claim if succeeds and options.paper is some(name) { result.paper() == colors.parse(name) }
-
-  var chosen = palette.parse(options.colors)
-  if options.paper is some(name) { chosen.name_paper(name) }
-  chosen
-}
-
-fn first_color(options: Options, palette: Palette) -> Color {
-  if options.first is some(name) { palette.find(name) } else { 0 }
 }
 
 fn make_folder(folder: Path) {
@@ -199,11 +159,9 @@ fn run(options: Options) {
 
   claim never uses files except [files.read, io.make_folders, file_details.make_folder, io.save]
 
-  palette = read_palette(options) catch e { fail Failure.bad_input(e.message()) }
-  first = first_color(options, palette) catch e { fail Failure.bad_input(e.message()) }
-  ordered = order.parse(options.print, options.size, options.roller, options.sheet) catch e {
-    fail Failure.bad_input(e.message())
-  }
+  palette = options.palette() catch e { fail Failure.bad_input(e.message()) }
+  first = options.first_color(palette) catch e { fail Failure.bad_input(e.message()) }
+  ordered = options.order() catch e { fail Failure.bad_input(e.message()) }
 
   motif_path = options.motif.path()
   drawn = read_motif(motif_path)
