@@ -8,6 +8,8 @@ import ./testing/command {
 }
 import ./testing/picture
 import ./testing/shapes { Shape, fin, flag, wedge }
+import ./groups { Group }
+import ./trades
 
 test "saves a swatch for each scheme, and lists how it trades the colors" with scenarios {
   expected = """

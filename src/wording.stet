@@ -51,10 +51,6 @@ pub fn sheet_line(size: Spot) -> Text { "sheet: {size_text(size)}" }
 
 pub const old_sheet_line = "from an earlier run: it may not match this repeat"
 
-// This follows the reason why a sheet couldn't be saved.
-pub const unreplaced_sheet_warning =
-  ". A sheet from an earlier run may still be there, and may not match the new repeat"
-
 fn size_text(size: Spot) -> Text { "{length_text(size.x)} x {length_text(size.y)} mm" }
 
 fn length_text(length: F64) -> Text {
