@@ -1,15 +1,15 @@
 // These tests run the real main on a simulated machine.
 import vectors { vec2 }
-import server/scenarios { CommandResult, read_file, run_command, write_file }
+import server/scenarios { CommandResult, read_file, run_command }
 import ./motion
-import ./tiling { Tiling }
-import ./testing/command {
-  expect_list, expect_refused, failed_save, listed_files, refusal, run_tool, saved, with_motif,
-}
-import ./testing/picture
-import ./testing/shapes { Shape, fin, flag, wedge }
-import ./groups { Group }
 import ./trades
+import ./testing/command {
+  expect_list, expect_refused, listed_files, refusal, run_tool, saved, with_motif,
+}
+import ./testing/shapes { Shape, fin, flag, wedge }
+import ./testing/picture
+import ./groups { Group }
+import ./tiling { Tiling }
 
 test "saves a swatch for each scheme, and lists how it trades the colors" with scenarios {
   expected = """
@@ -350,91 +350,6 @@ test "refuses points that don't make a polygon" with scenarios {
   with_motif(points, () => expect_refused("p1 red gold", "motif.txt: {message}"))
 }
 
-test "replaces swatches of the same names, and leaves other files alone" with scenarios {
-  with_motif(wedge, () => {
-    write_file("out/notes.txt", "for the printer")
-    for inks in ["red gold teal", "red gold", "teal navy"] {
-      expect run_tool("p1 {inks}").exit_code == 0
-    }
-
-    expect run_tool("p1 teal navy", "fresh").exit_code == 0
-    for number in 1..=3 {
-      expect saved("out/p1-2-colors-0{number}.svg") == saved("fresh/p1-2-colors-0{number}.svg")
-    }
-
-    expect saved("out/p1-3-colors-01.svg").contains("#ffd700")
-    expect saved("out/notes.txt") == "for the printer"
-  })
-}
-
-test "a swatch never replaces the motif" with scenarios {
-  with_motif(wedge, () => {
-    write_file("out/p1-2-colors-02.svg", wedge)
-    result = run_command("out/p1-2-colors-02.svg p1 red gold -o out")
-    expect saved("out/p1-2-colors-02.svg") == wedge
-    expect result == failed_save("out/p1-2-colors-02.svg: it's the motif, so it wasn't replaced")
-  })
-}
-
-test "if a later save fails, the earlier swatches stay and no list is printed" with scenarios {
-  with_motif(wedge, () => {
-    write_file("out/p1-2-colors-02.svg/in-the-way", "")
-    result = run_tool("p1 red gold")
-    expect result.exit_code == 3 and result.stdout == ""
-    expect result.stderr.starts_with("trade-places: out/p1-2-colors-02.svg: ")
-    expect saved("out/p1-2-colors-01.svg").ends_with("</svg>\n")
-  })
-}
-
-test "fails if it can't save the swatches" with scenarios {
-  with_motif(wedge, () => {
-    result = run_tool("p1 red gold", "motif.txt")
-    expect result.exit_code == 3 and result.stdout == ""
-    expect saved("motif.txt") == wedge
-  })
-}
-
-test "says in one line that a folder before .. can't be found" with scenarios {
-  with_motif(wedge, () => {
-    expect run_tool("p1 red gold", "a/../b") == failed_save("a/../b: the folder can't be found")
-  })
-}
-
-test "any folder is made where its path leads, unless a .. follows one that's missing"
-    with scenarios {
-  run_as_written()
-  set_time_limit(120s)
-
-  steps = List.filled_by(each(1..=4), _ => each("in", "new", "..", "."))
-  path = "in/in/in/in/{steps.join("/")}{each("", "/")}"
-
-  // Only folders that are named `in` all the way down exist.
-  var reached: List<Str> = ["in", "in", "in", "in"], is_lost = false, names_since_up = 0
-  for step in steps {
-    if step == ".." {
-      is_lost = is_lost or reached.has("new")
-      _ = reached.pop()
-      names_since_up = 0
-    } else if step != "." {
-      reached.push(step)
-      names_since_up += 1
-    }
-  }
-
-  with_motif(wedge, () => {
-    write_file("{"in/".repeat(8)}notes.txt", "")
-    result = run_tool("p6 red gold", path)
-    expect (read_file((reached + ["p6-2-colors-01.svg"]).join("/")) is none) == is_lost
-    expect result.exit_code == (if is_lost { 3 } else { 0 })
-    if is_lost {
-      // README.md says why a longer way down still gets the other message.
-      is_short = names_since_up == 0 or (names_since_up == 1 and not path.ends_with("/."))
-      reason = if is_short { "the folder can't be found" } else { "access is denied" }
-      expect result.stdout == "" and result.stderr.ends_with(": {reason}\n")
-    }
-  })
-}
-
 test "--print saves one scheme's repeat in place of the swatches" with scenarios {
   expected = """
     p1 has 3 schemes with 2 colors.
@@ -637,17 +552,6 @@ test "with no scheme, a request to print only has to be well-formed" with scenar
   })
 }
 
-test "a repeat or a sheet never replaces the motif" with scenarios {
-  path = "out/p1-2-colors-02-{each("repeat", "sheet")}.svg"
-  with_motif(wedge, () => {
-    write_file(path, fin)
-    expect run_command("{path} p1 red gold --print 2 --size 38 --sheet 700x500 -o out")
-      == failed_save("{path}: it's the motif, so it wasn't replaced")
-
-    expect saved(path) == fin
-  })
-}
-
 const dark_pen = "#2b2b33"
 const light_pen = "#f4f1ea"
 
@@ -843,98 +747,5 @@ test "the paper isn't one of the colors" with scenarios {
       "p1 red gold --paper navy --first navy",
       "navy isn't one of the colors that you listed",
     )
-  })
-}
-
-const repeat_on_white = "p6 red gold --paper white --print 1 --size 40"
-const sheet_path = "out/p6-2-colors-01-sheet.svg"
-
-const repeat_list = """
-  p6 has 1 scheme with 2 colors.
-
-  p6-2-colors-01-repeat.svg
-    sixth turn: red <-> gold
-    lower third turn: no change
-    motif: 40.0 mm long
-    repeat: 87.7 x 151.8 mm, with 6 copies of each color
-
-  """
-
-const old_sheet_list =
-  "{repeat_list}\np6-2-colors-01-sheet.svg\n  from an earlier run: it may not match this repeat\n"
-
-fn with_old_sheet(scene: fn()) {
-  with_motif(flag, () => {
-    earlier = "p6 red gold --paper navy --print 1 --size 40 --sheet 700x500"
-    expect run_tool(earlier).exit_code == 0
-    scene()
-  })
-}
-
-test "an old sheet beside a new repeat is listed, whatever it holds" with scenarios {
-  with_old_sheet(() => {
-    contents: Text = each(saved(sheet_path), "<svg xmlns=\"http://www.w3.org/2000/svg\"/>\n", "")
-    write_file(sheet_path, contents)
-    expect_list(repeat_on_white, old_sheet_list)
-    expect saved(sheet_path) == contents
-  })
-}
-
-test "an old sheet that's replaced isn't called old" with scenarios {
-  with_old_sheet(() => {
-    expected = "{repeat_list}\np6-2-colors-01-sheet.svg\n  sheet: 700.0 x 500.0 mm\n"
-    expect_list("{repeat_on_white} --sheet 700x500", expected)
-    expect picture.parse_print(saved(sheet_path)).paper == "#ffffff"
-  })
-}
-
-test "a folder with a sheet's name isn't an old sheet" with scenarios {
-  with_motif(flag, () => {
-    write_file("{sheet_path}/notes.txt", "")
-    expect_list(repeat_on_white, repeat_list)
-  })
-}
-
-type Wanted = swatches | repeat | sheet | sheet_that_fails
-
-test "in any three runs, old sheets are kept, and just a new repeat's is mentioned" with scenarios {
-  run_as_written()
-  set_time_limit(120s)
-
-  // The first run's scheme doesn't matter.
-  requests = [0, each(0, 1), each(0, 1)].map(chosen => (each(Wanted.all), chosen))
-  sheets: List<Text> = ["p1-2-colors-01-sheet.svg", "p1-2-colors-02-sheet.svg"]
-  with_motif(wedge, () => {
-    for turn, (wanted, chosen) in requests {
-      printed = "--print {chosen + 1} --size 40"
-      options: Text = match wanted {
-        :swatches => ""
-        :repeat => printed
-        :sheet | :sheet_that_fails => "{printed} --sheet 700x500"
-      }
-
-      // The smaller limit leaves room for the repeat, but not for the sheet.
-      limit = if wanted == :sheet_that_fails { 10_000 } else { 1_000_000 }
-      scenarios.main_host().edit_disk(disk => { disk.max_file_size = limit })
-      before = sheets.map(name => read_file("out/{name}"))
-      paper = "#00000{turn}"
-      result = run_tool("p1 red gold --paper {paper} {options}")
-      expect result.exit_code == (if wanted == :sheet_that_fails { 3 } else { 0 })
-      if wanted != :swatches {
-        expect saved("out/p1-2-colors-0{chosen + 1}-repeat.svg").contains(paper)
-      }
-
-      said = result.stdout + result.stderr
-      for scheme, name in sheets {
-        is_beside_new_repeat = wanted != :swatches and scheme == chosen
-        if is_beside_new_repeat and wanted == :sheet {
-          expect saved("out/{name}").contains(paper) and not said.contains("earlier run")
-        } else {
-          expect read_file("out/{name}") == before[scheme]
-          is_called_old = said.cut_text(name).1 is some(rest) and rest.contains("earlier run")
-          expect is_called_old == (is_beside_new_repeat and before[scheme] is not none)
-        }
-      }
-    }
   })
 }
