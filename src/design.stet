@@ -58,21 +58,19 @@ pub fn Design.new(drawn: Motif, pattern: Pattern, palette: Palette) -> Design {
   }
 }
 
-// Returns the polygon that every copy refers to.
-pub fn Design.draw_motif(self, units: Units) -> Html {
-  points = svg_text.points(@corners.map(corner => corner.scale(units.per_pixel())), units.places())
+// The attributes of the polygon that every copy refers to. They aren't joined into an element here,
+// since a traced motif's points would then be copied once more for each file.
+pub data Polygon { points: Text, line_width: Text?, line_join: Text = "round" }
+
+pub fn Design.polygon(self, units: Units) -> Polygon {
+  (scale, places) = (units.per_pixel(), units.places())
 
   // A swatch leaves out a width that SVG would assume, but a print always gives it.
   is_assumed = units is :pixels and line_width == svg_default_line_width
-  width: Text? = if is_assumed {
-    none
-  } else {
-    number(line_width * units.per_pixel(), units.places())
+  Polygon {
+    points: svg_text.points(@corners.map(corner => corner.scale(scale)), places),
+    line_width: if is_assumed { none } else { number(line_width * scale, places) },
   }
-
-  """
-    <polygon id="motif" points="{points}" stroke-width="{width}" stroke-linejoin="round"/>
-    """
 }
 
 pub fn Design.draw_copy(self, colored: Coloring, tile: Motion, units: Units) -> Html {

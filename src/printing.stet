@@ -77,12 +77,13 @@ pub fn Layout.holds_every_color(self, size: Spot) -> Bool {
 pub fn Layout.draw(self, size: Spot, title: Str) -> Text {
   units = Units.millimeters(@millimeters_per_pixel)
   (width, height) = (number(size.x, units.places()), number(size.y, units.places()))
+  polygon = @design.polygon(units)
   copies = @tiles_on(size).map(tile => @design.draw_copy(@colored, tile, units))
   picture: Html = """
     <svg xmlns="http://www.w3.org/2000/svg" xmlns:xlink="http://www.w3.org/1999/xlink" width="{width}mm" height="{height}mm" viewBox="0 0 {width} {height}">
     <title>{title}</title>
     <defs>
-    {@design.draw_motif(units)}
+    <polygon id="motif" points="{polygon.points}" stroke-width="{polygon.line_width}" stroke-linejoin="{polygon.line_join}"/>
     <clipPath id="edge"><rect width="{width}" height="{height}"/></clipPath>
     </defs>
     <rect width="{width}" height="{height}" fill="{hex(@design.paper)}"/>
