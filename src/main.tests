@@ -4,7 +4,7 @@ import server/scenarios { CommandResult, read_file, run_command }
 import ./motion
 import ./trades
 import ./testing/command {
-  expect_list, expect_refused, listed_files, refusal, run_tool, saved, with_motif,
+  expect_list, expect_refused, refusal, run_tool, saved, usual_colors, usual_fills, with_motif,
 }
 import ./testing/shapes { Shape, fin, flag, wedge }
 import ./testing/picture
@@ -36,9 +36,6 @@ test "saves a swatch for each scheme, and lists how it trades the colors" with s
   })
 }
 
-const names: List<Text> = ["red", "gold", "teal", "navy"]
-const fills: List<Text> = ["#ff0000", "#ffd700", "#008080", "#000080"]
-
 // Reads a printed trade, such as "red <-> teal, gold <-> navy".
 fn read_trade(text: Str) -> trades.Trade {
   var trade: trades.Trade = [0, 1, 2, 3]
@@ -47,8 +44,8 @@ fn read_trade(text: Str) -> trades.Trade {
   for ring in text.split_text(", ") {
     words = ring.words().list()
     for at in 1..words.size by 2 {
-      from = names.find(words[at - 1]) else panic("{ring} has an unknown color")
-      to = names.find(words[at + 1]) else panic("{ring} has an unknown color")
+      from = usual_colors.find(words[at - 1]) else panic("{ring} has an unknown color")
+      to = usual_colors.find(words[at + 1]) else panic("{ring} has an unknown color")
       trade[from] = to
       if words[at] == "<->" { trade[to] = from }
     }
@@ -67,7 +64,8 @@ test "each saved swatch and its key show the scheme that's printed under its nam
   pattern = group.pattern()
   tiling = Tiling(pattern)
   with_motif(wedge, () => {
-    result = run_tool("{group.name} {names[..count].join(" ")} --first {names[first]}")
+    result =
+      run_tool("{group.name} {usual_colors[..count].join(" ")} --first {usual_colors[first]}")
     expect result.exit_code == 0 and result.stderr == ""
 
     sections = result.stdout.split_text("\n\n")[1..].map(section => section.lines())
@@ -87,10 +85,12 @@ test "each saved swatch and its key show the scheme that's printed under its nam
       shown = picture.parse(saved("out/{lines[0]}"))
       expect shown.title == "{group.name} in {count} colors, scheme {number + 1} of {printed.size}"
       expect shown.heading == shown.title
-      expect shown.color_of(tiling.transform(motion.stay)) == fills[first]
+      expect shown.color_of(tiling.transform(motion.stay)) == usual_fills[first]
       for index, move in pattern.moves {
-        arrows =
-          List.filled_by(count, color => (fills[color], fills[printed[number][index][color]]))
+        arrows = List.filled_by(
+          count,
+          color => (usual_fills[color], usual_fills[printed[number][index][color]]),
+        )
         expect lines[index + 1].starts_with("  {move.name}: ")
         expect shown.panels[index].name == move.name and shown.panels[index].arrows == arrows
         expect Set.of(shown.color_pairs(tiling.transform(move.motion))) == Set.of(arrows)
@@ -277,18 +277,6 @@ test "nothing is said of a motif that isn't symmetric" with scenarios {
   with_motif(flag, () => expect_list("p4 red teal", expected))
 }
 
-test "accepts close colors, and numbers with only commas between them" with scenarios {
-  expected = """
-    p6 has 1 scheme with 2 colors.
-
-    p6-2-colors-01.svg
-      sixth turn: #f00 <-> #fe0000
-      lower third turn: no change
-
-    """
-  with_motif("0,0,6,2,1,4,1,9,0,9\n", () => expect_list("p6 #f00 #fe0000", expected))
-}
-
 test "a symmetric motif has one placing, whatever the colors and the scheme" with scenarios {
   run_as_written()
   with_motif(Shape.heart.points, () => {
@@ -302,35 +290,10 @@ test "a symmetric motif has one placing, whatever the colors and the scheme" wit
   })
 }
 
-test "--first chooses the first copy's color" with scenarios {
-  first_copy = `transform="matrix(1,0 0,1 0,0)" fill=`
-  with_motif(wedge, () => {
-    plain = run_tool("p6 red gold teal", "plain")
-    expect run_tool("p6 red gold teal --first teal", "other") == plain
-    expect saved("plain/p6-3-colors-01.svg").contains("{first_copy}\"#ff0000\"")
-    expect saved("other/p6-3-colors-01.svg").contains("{first_copy}\"#008080\"")
-    expect run_tool("p6 red gold teal --first navy", "other")
-      == refusal("navy isn't one of the colors that you listed")
-  })
-}
-
 test "says so when no scheme exists" with scenarios {
   with_motif(wedge, () => {
     expect_list("p3 red gold", "No scheme exists for p3 with 2 colors.\n")
     expect read_file("out/p3-2-colors-01.svg") is none
-  })
-}
-
-test "refuses a wrong group or wrong colors" with scenarios {
-  with_motif(wedge, () => {
-    expect run_tool("p5 red gold").exit_code == 2
-    expect_refused("p1 red", "expected two to four colors, but got 1")
-    expect_refused("p1 red #f00", "red and #f00 are the same color")
-    expect_refused("p1 red transparent", "transparent isn't opaque")
-
-    unknown = "bleu isn't a color. Use a CSS color, such as teal or '#e4572e'"
-    expect_refused("p1 red bleu", unknown)
-    expect_refused("p1 red gold --first bleu", unknown)
   })
 }
 
@@ -383,7 +346,7 @@ test "a repeat is the swatch of the same number, at the size that's listed" with
 
   group = each(Group.all)
   count = each(2..=4)
-  arguments = "{group.name} {names[..count].join(" ")} --first gold"
+  arguments = "{group.name} {usual_colors[..count].join(" ")} --first gold"
   with_motif(wedge, () => {
     sections = run_tool(arguments).stdout.trim().split_text("\n\n").map(part => "{part}")
     for index, section in sections[1..] {
@@ -552,200 +515,6 @@ test "with no scheme, a request to print only has to be well-formed" with scenar
   })
 }
 
-const dark_pen = "#2b2b33"
-const light_pen = "#f4f1ea"
-
-fn expect_swatches_on(files: [Str], paper: Str, pen: Str) {
-  for name in files {
-    shown = picture.parse(saved("out/{name}"))
-    expect shown.paper == paper and shown.pen == pen
-  }
-}
-
-test "--paper gives the paper of every swatch" with scenarios {
-  expected = """
-    p6 has 2 schemes with 3 colors.
-
-    p6-3-colors-01.svg
-      sixth turn: black <-> gold
-      lower third turn: white -> black -> gold -> white
-
-    p6-3-colors-02.svg
-      sixth turn: white -> black -> gold -> white
-      lower third turn: white -> gold -> black -> white
-
-    """
-  with_motif(flag, () => {
-    expect_list("p6 white black gold --paper firebrick", expected)
-    expect_swatches_on(listed_files(expected), "#b22222", light_pen)
-  })
-}
-
-test "a white paper stays white, and its key is dark" with scenarios {
-  expected = """
-    p3 has 4 schemes with 3 colors.
-    The motif is symmetric, so it's set askew in its tile.
-
-    p3-3-colors-01.svg
-      left third turn: no change
-      lower third turn: crimson -> darkgreen -> navy -> crimson
-
-    p3-3-colors-02.svg
-      left third turn: crimson -> darkgreen -> navy -> crimson
-      lower third turn: no change
-
-    p3-3-colors-03.svg
-      left third turn: crimson -> darkgreen -> navy -> crimson
-      lower third turn: crimson -> darkgreen -> navy -> crimson
-
-    p3-3-colors-04.svg
-      left third turn: crimson -> darkgreen -> navy -> crimson
-      lower third turn: crimson -> navy -> darkgreen -> crimson
-
-    """
-  arguments = "p3 crimson darkgreen navy --paper #ffffff"
-  with_motif(Shape.heart.points, () => {
-    expect_list(arguments, expected)
-    expect_swatches_on(listed_files(expected), "#ffffff", dark_pen)
-  })
-}
-
-test "the paper doesn't count as a fifth color" with scenarios {
-  expected = """
-    p4 has 7 schemes with 4 colors.
-
-    p4-4-colors-01.svg
-      upper quarter turn: white <-> limegreen
-      lower quarter turn: crimson -> white -> pink -> limegreen -> crimson
-
-    p4-4-colors-02.svg
-      upper quarter turn: crimson <-> pink, white <-> limegreen
-      lower quarter turn: crimson -> pink -> white -> limegreen -> crimson
-
-    p4-4-colors-03.svg
-      upper quarter turn: crimson <-> pink, white <-> limegreen
-      lower quarter turn: crimson <-> white, pink <-> limegreen
-
-    p4-4-colors-04.svg
-      upper quarter turn: crimson -> pink -> white -> limegreen -> crimson
-      lower quarter turn: pink <-> limegreen
-
-    p4-4-colors-05.svg
-      upper quarter turn: crimson -> pink -> white -> limegreen -> crimson
-      lower quarter turn: crimson <-> pink, white <-> limegreen
-
-    p4-4-colors-06.svg
-      upper quarter turn: crimson -> pink -> white -> limegreen -> crimson
-      lower quarter turn: crimson -> pink -> white -> limegreen -> crimson
-
-    p4-4-colors-07.svg
-      upper quarter turn: crimson -> pink -> white -> limegreen -> crimson
-      lower quarter turn: crimson -> limegreen -> white -> pink -> crimson
-
-    """
-  arguments = "p4 crimson pink white limegreen --paper black"
-  with_motif(flag, () => {
-    expect_list(arguments, expected)
-    expect_swatches_on(listed_files(expected), "#000000", light_pen)
-  })
-}
-
-test "--paper gives the paper of the repeat and the sheet" with scenarios {
-  expected = """
-    p6 has 2 schemes with 3 colors.
-
-    p6-3-colors-02-repeat.svg
-      sixth turn: red -> gold -> white -> red
-      lower third turn: red -> white -> gold -> red
-      motif: 42.2 mm long
-      repeat: 92.4 x 160.0 mm, with 4 copies of each color
-      roller: 4 repeats around 640.0 mm
-
-    p6-3-colors-02-sheet.svg
-      sheet: 700.0 x 500.0 mm
-
-    """
-  options =
-    "--first white --paper 'rgb(20 30 70)' --print 2 --size 42.5 --roller 640 --sheet 700x500"
-  with_motif(flag, () => {
-    expect_list("p6 red gold white {options}", expected)
-    for name in listed_files(expected) {
-      expect picture.parse_print(saved("out/{name}")).paper == "#141e46"
-    }
-  })
-}
-
-test "a named paper changes nothing but the paper and the key's pen" with scenarios {
-  run_as_written()
-  set_time_limit(120s)
-
-  group = each(Group.all)
-  count = each(2..=4)
-  printed = each("", "--print 1 --size 20 --roller 300 --sheet 400x400")
-  arguments = "{group.name} {names[..count].join(" ")} --first gold {printed}"
-  with_motif(wedge, () => {
-    plain = run_tool(arguments, "plain")
-    expect plain.exit_code == 0
-    expect run_tool("{arguments} --paper #030201", "named") == plain
-    for name in listed_files(plain.stdout) {
-      recolored = saved("plain/{name}").replace("#fbf6ea", "#030201").replace(dark_pen, light_pen)
-      expect saved("named/{name}") == recolored and recolored.count("#030201") == 1
-    }
-  })
-}
-
-test "refuses a paper that it can't use, even when no scheme exists" with scenarios {
-  (name, message) = each(
-    ("bleu", "bleu isn't a color. Use a CSS color, such as teal or '#e4572e'"),
-    ("#00008080", "#00008080 isn't opaque"),
-    ("transparent", "transparent isn't opaque"),
-    ("#f00", "red wouldn't stand out on #f00 paper. Change one of them"),
-    ("darkcyan", "teal wouldn't stand out on darkcyan paper. Change one of them"),
-  )
-  options = "--paper {name} {each("", "--print 1 --size 40")}"
-  with_motif(flag, () => expect_refused("{each("p6", "p4")} red gold teal {options}", message))
-}
-
-test "refuses a dark paper on which a dark color can barely be found" with scenarios {
-  (arguments, ink, paper_name) = each(
-    ("p6 #000014 gold crimson", "#000014", "black"),
-    ("p6 black gold crimson", "black", "#0a0a18"),
-    ("p4 gold black crimson", "black", "#00003f"),
-  )
-  message = "{ink} wouldn't stand out on {paper_name} paper. Change one of them"
-  with_motif(flag, () => expect_refused("{arguments} --paper {paper_name}", message))
-}
-
-test "accepts tone on tone that's easy to see" with scenarios {
-  (first, second, paper_name) = each(
-    ("white", "pink", "#f3e2c7"),
-    ("lavender", "teal", "white"),
-    ("#000040", "#1a1a1a", "black"),
-  )
-  expected = """
-    p6 has 1 scheme with 2 colors.
-
-    p6-2-colors-01.svg
-      sixth turn: {first} <-> {second}
-      lower third turn: no change
-
-    """
-  with_motif(flag, () => expect_list("p6 {first} {second} --paper {paper_name}", expected))
-}
-
-test "a good paper doesn't change that no scheme exists" with scenarios {
-  with_motif(
-    flag,
-    () => expect_list("p4 red gold teal --paper black", "No scheme exists for p4 with 3 colors.\n"),
-  )
-}
-
-test "the paper isn't one of the colors" with scenarios {
-  with_motif(flag, () => {
-    expect_refused("p1 red --paper navy", "expected two to four colors, but got 1")
-    expect_refused(
-      "p1 red gold --paper navy --first navy",
-      "navy isn't one of the colors that you listed",
-    )
-  })
+test "refuses a wrong group" with scenarios {
+  with_motif(wedge, () => { expect run_tool("p5 red gold").exit_code == 2 })
 }

@@ -2,6 +2,10 @@
 import server/scenarios { CommandResult, read_file, run_command }
 import ../main
 
+// The tests' usual colors, as they're typed and as they're saved.
+pub const usual_colors: List<Text> = ["red", "gold", "teal", "navy"]
+pub const usual_fills: List<Text> = ["#ff0000", "#ffd700", "#008080", "#000080"]
+
 // Plays a scene on a machine whose only file is motif.txt.
 pub fn with_motif(points: Str, scene: fn()) {
   scenarios.run(main.main, autostart: false, files: [("motif.txt", points)], scene)
