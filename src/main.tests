@@ -1,6 +1,6 @@
 // These tests run the real main on a simulated machine.
 import vectors { vec2 }
-import server/scenarios { CommandResult, read_file, run_command }
+import server/scenarios { CommandResult, read_file }
 import ./motion
 import ./trades
 import ./testing/command {
@@ -99,16 +99,6 @@ test "each saved swatch and its key show the scheme that's printed under its nam
   })
 }
 
-test "a saved swatch shows the polygon in the motif's file" with scenarios {
-  with_motif("# An arrow\n0,1 5,1 5,0\n8,2  # its tip\n5,4 0,2.5\n", () => {
-    expect run_tool("pg red gold").exit_code == 0
-
-    arrow = [(0.0, 1.0), (5.0, 1.0), (5.0, 0.0), (8.0, 2.0), (5.0, 4.0), (0.0, 2.5)]
-    shown = picture.parse(saved("out/pg-2-colors-01.svg"))
-    expect shown.expect_shape(arrow.map(((x, y)) => vec2(x, y))) == 0.0
-  })
-}
-
 test "a heart in pm gives seven different swatches" with scenarios {
   run_as_written()
   with_motif(Shape.heart.points, () => {
@@ -118,163 +108,6 @@ test "a heart in pm gives seven different swatches" with scenarios {
     firsts = swatches.map(shown => swatches.find_where(other => shown.repeats(other)))
     expect firsts == [0, 1, 2, 3, 4, 5, 6]
   })
-}
-
-test "says that a heart is set askew, and lists its schemes as usual" with scenarios {
-  expected = """
-    pm has 7 schemes with 2 colors.
-    The motif is symmetric, so it's set askew in its tile.
-
-    pm-2-colors-01.svg
-      left mirror: no change
-      right mirror: no change
-      slide down: red <-> teal
-
-    pm-2-colors-02.svg
-      left mirror: no change
-      right mirror: red <-> teal
-      slide down: no change
-
-    pm-2-colors-03.svg
-      left mirror: no change
-      right mirror: red <-> teal
-      slide down: red <-> teal
-
-    pm-2-colors-04.svg
-      left mirror: red <-> teal
-      right mirror: no change
-      slide down: no change
-
-    pm-2-colors-05.svg
-      left mirror: red <-> teal
-      right mirror: no change
-      slide down: red <-> teal
-
-    pm-2-colors-06.svg
-      left mirror: red <-> teal
-      right mirror: red <-> teal
-      slide down: no change
-
-    pm-2-colors-07.svg
-      left mirror: red <-> teal
-      right mirror: red <-> teal
-      slide down: red <-> teal
-
-    """
-  with_motif(Shape.heart.points, () => expect_list("pm red teal", expected))
-}
-
-test "a tree that lies on its side is symmetric" with scenarios {
-  expected = """
-    p1 has 3 schemes with 2 colors.
-    The motif is symmetric, so it's set askew in its tile.
-
-    p1-2-colors-01.svg
-      slide right: no change
-      slide down and right: green <-> gold
-
-    p1-2-colors-02.svg
-      slide right: green <-> gold
-      slide down and right: no change
-
-    p1-2-colors-03.svg
-      slide right: green <-> gold
-      slide down and right: green <-> gold
-
-    """
-  with_motif(
-    "0,0 4,3 4,1 8,4 8,1 10,1 10,-1 8,-1 8,-4 4,-1 4,-3\n",
-    () => expect_list("p1 green gold", expected),
-  )
-}
-
-test "a Z is symmetric, though it has no mirror" with scenarios {
-  expected = """
-    p4 has 3 schemes with 2 colors.
-    The motif is symmetric, so it's set askew in its tile.
-
-    p4-2-colors-01.svg
-      upper quarter turn: no change
-      lower quarter turn: red <-> teal
-
-    p4-2-colors-02.svg
-      upper quarter turn: red <-> teal
-      lower quarter turn: no change
-
-    p4-2-colors-03.svg
-      upper quarter turn: red <-> teal
-      lower quarter turn: red <-> teal
-
-    """
-  with_motif(Shape.zed.points, () => expect_list("p4 red teal", expected))
-}
-
-test "a heart that's traced with a small slip is symmetric" with scenarios {
-  expected = """
-    p6 has 2 schemes with 3 colors.
-    The motif is symmetric, so it's set askew in its tile.
-
-    p6-3-colors-01.svg
-      sixth turn: gold <-> teal
-      lower third turn: red -> gold -> teal -> red
-
-    p6-3-colors-02.svg
-      sixth turn: red -> gold -> teal -> red
-      lower third turn: red -> teal -> gold -> red
-
-    """
-  with_motif(
-    "4,-3 2.02,-4 0,-2 -2,-4 -4,-3 -4,-1 -3,0 0,3 4,-1\n",
-    () => expect_list("p6 red gold teal", expected),
-  )
-}
-
-test "a kite whose mirror is a diagonal is symmetric" with scenarios {
-  expected = """
-    p4g has 3 schemes with 2 colors.
-    The motif is symmetric, so it's set askew in its tile.
-
-    p4g-2-colors-01.svg
-      quarter turn: no change
-      diagonal mirror: red <-> teal
-
-    p4g-2-colors-02.svg
-      quarter turn: red <-> teal
-      diagonal mirror: no change
-
-    p4g-2-colors-03.svg
-      quarter turn: red <-> teal
-      diagonal mirror: red <-> teal
-
-    """
-  with_motif("0,0 3,1 7,7 1,3\n", () => expect_list("p4g red teal", expected))
-}
-
-test "with no scheme, nothing is said of a symmetric motif" with scenarios {
-  with_motif(
-    Shape.heart.points,
-    () => expect_list("p3 red teal", "No scheme exists for p3 with 2 colors.\n"),
-  )
-}
-
-test "nothing is said of a motif that isn't symmetric" with scenarios {
-  expected = """
-    p4 has 3 schemes with 2 colors.
-
-    p4-2-colors-01.svg
-      upper quarter turn: no change
-      lower quarter turn: red <-> teal
-
-    p4-2-colors-02.svg
-      upper quarter turn: red <-> teal
-      lower quarter turn: no change
-
-    p4-2-colors-03.svg
-      upper quarter turn: red <-> teal
-      lower quarter turn: red <-> teal
-
-    """
-  with_motif(flag, () => expect_list("p4 red teal", expected))
 }
 
 test "a symmetric motif has one placing, whatever the colors and the scheme" with scenarios {
@@ -295,22 +128,6 @@ test "says so when no scheme exists" with scenarios {
     expect_list("p3 red gold", "No scheme exists for p3 with 2 colors.\n")
     expect read_file("out/p3-2-colors-01.svg") is none
   })
-}
-
-test "refuses a missing or damaged motif" with scenarios {
-  with_motif("0,0\n4,l 1,3", () => {
-    expect run_command("bird p1 red gold -o out") == refusal("bird: no such file or folder")
-    expect_refused("p1 red gold", "motif.txt: line 2: expected a number, but got l")
-  })
-}
-
-test "refuses points that don't make a polygon" with scenarios {
-  (points, message) = each(
-    ("0,0 4,1 1", "the last point has an x but no y"),
-    ("0,0 4,1", "a motif needs at least three points"),
-    ("0,0 4,1 8,2", "the points are all on one line"),
-  )
-  with_motif(points, () => expect_refused("p1 red gold", "motif.txt: {message}"))
 }
 
 test "--print saves one scheme's repeat in place of the swatches" with scenarios {
@@ -447,25 +264,6 @@ test "a roller rescales both the repeat and the sheet" with scenarios {
     expect repeat.motif_length().to_fixed(1) == "29.4" and sheet.motif == repeat.motif
     expect repeat.copies.all(drawn => sheet.copies.has(drawn))
   })
-}
-
-test "refuses an outline that encloses nothing, even when no scheme exists" with scenarios {
-  points = each("0,0 1,0 0,0 0,1", "0,0 6,2 1,4 0,0 1,4 6,2")
-  arguments = "{each("p6", "p3")} red teal {each("", "--print 1 --size 40")}"
-  with_motif(points, () => expect_refused(arguments, "motif.txt: the outline encloses nothing"))
-}
-
-test "accepts a figure eight, whose two loops run opposite ways" with scenarios {
-  expected = """
-    p6 has 1 scheme with 2 colors.
-    The motif is symmetric, so it's set askew in its tile.
-
-    p6-2-colors-01.svg
-      sixth turn: red <-> teal
-      lower third turn: no change
-
-    """
-  with_motif("0,0 4,4 4,0 0,4\n", () => expect_list("p6 red teal", expected))
 }
 
 test "refuses a wrong scheme number or length" with scenarios {

@@ -1,3 +1,6 @@
+import server/scenarios { run_command }
+import ./testing/command { expect_list, expect_refused, refusal, run_tool, saved, with_motif }
+import ./testing/picture
 import ./testing/shapes
 
 const triangle: List<Spot> = [vec2(-1.0, -0.5), vec2(1.0, -0.5), vec2(-1.0, 0.5)]
@@ -174,4 +177,49 @@ test "an outline is refused just when it has nothing to fill" (
   }
 
   expect refusal.is_empty() == not goes_back_over_itself(places)
+}
+
+test "a saved swatch shows the polygon in the motif's file" with scenarios {
+  with_motif("# An arrow\n0,1 5,1 5,0\n8,2  # its tip\n5,4 0,2.5\n", () => {
+    expect run_tool("pg red gold").exit_code == 0
+
+    arrow = [(0.0, 1.0), (5.0, 1.0), (5.0, 0.0), (8.0, 2.0), (5.0, 4.0), (0.0, 2.5)]
+    shown = picture.parse(saved("out/pg-2-colors-01.svg"))
+    expect shown.expect_shape(arrow.map(((x, y)) => vec2(x, y))) == 0.0
+  })
+}
+
+test "refuses a missing or damaged motif" with scenarios {
+  with_motif("0,0\n4,l 1,3", () => {
+    expect run_command("bird p1 red gold -o out") == refusal("bird: no such file or folder")
+    expect_refused("p1 red gold", "motif.txt: line 2: expected a number, but got l")
+  })
+}
+
+test "refuses points that don't make a polygon" with scenarios {
+  (points, message) = each(
+    ("0,0 4,1 1", "the last point has an x but no y"),
+    ("0,0 4,1", "a motif needs at least three points"),
+    ("0,0 4,1 8,2", "the points are all on one line"),
+  )
+  with_motif(points, () => expect_refused("p1 red gold", "motif.txt: {message}"))
+}
+
+test "refuses an outline that encloses nothing, even when no scheme exists" with scenarios {
+  points = each("0,0 1,0 0,0 0,1", "0,0 6,2 1,4 0,0 1,4 6,2")
+  arguments = "{each("p6", "p3")} red teal {each("", "--print 1 --size 40")}"
+  with_motif(points, () => expect_refused(arguments, "motif.txt: the outline encloses nothing"))
+}
+
+test "accepts a figure eight, whose two loops run opposite ways" with scenarios {
+  expected = """
+    p6 has 1 scheme with 2 colors.
+    The motif is symmetric, so it's set askew in its tile.
+
+    p6-2-colors-01.svg
+      sixth turn: red <-> teal
+      lower third turn: no change
+
+    """
+  with_motif("0,0 4,4 4,0 0,4\n", () => expect_list("p6 red teal", expected))
 }

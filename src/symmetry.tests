@@ -1,4 +1,6 @@
+import server/scenarios
 import ./motif
+import ./testing/command { expect_list, with_motif }
 import ./testing/shapes { Rosette, Shape, flag, wedge }
 
 fn is_symmetric_text(points: Str) -> Bool { motif.parse(points).is_symmetric }
@@ -76,3 +78,160 @@ expect is_symmetric_text("4,-3 2.02,-4 0,-2 -2,-4 -4,-3 -4,-1 -3,0 0,3 4,-1")  /
 expect is_symmetric_text("0,0 3,1 7,7 1,3")  // A kite, whose mirror is a diagonal
 expect is_symmetric_text("0,0 4,0 1,0 5,0 5,3 0,3")  // Its pen goes back along an edge.
 expect is_symmetric_text("0,0 1,0 0,1e-8")  // It looks like a line.
+
+test "says that a heart is set askew, and lists its schemes as usual" with scenarios {
+  expected = """
+    pm has 7 schemes with 2 colors.
+    The motif is symmetric, so it's set askew in its tile.
+
+    pm-2-colors-01.svg
+      left mirror: no change
+      right mirror: no change
+      slide down: red <-> teal
+
+    pm-2-colors-02.svg
+      left mirror: no change
+      right mirror: red <-> teal
+      slide down: no change
+
+    pm-2-colors-03.svg
+      left mirror: no change
+      right mirror: red <-> teal
+      slide down: red <-> teal
+
+    pm-2-colors-04.svg
+      left mirror: red <-> teal
+      right mirror: no change
+      slide down: no change
+
+    pm-2-colors-05.svg
+      left mirror: red <-> teal
+      right mirror: no change
+      slide down: red <-> teal
+
+    pm-2-colors-06.svg
+      left mirror: red <-> teal
+      right mirror: red <-> teal
+      slide down: no change
+
+    pm-2-colors-07.svg
+      left mirror: red <-> teal
+      right mirror: red <-> teal
+      slide down: red <-> teal
+
+    """
+  with_motif(Shape.heart.points, () => expect_list("pm red teal", expected))
+}
+
+test "a tree that lies on its side is symmetric" with scenarios {
+  expected = """
+    p1 has 3 schemes with 2 colors.
+    The motif is symmetric, so it's set askew in its tile.
+
+    p1-2-colors-01.svg
+      slide right: no change
+      slide down and right: green <-> gold
+
+    p1-2-colors-02.svg
+      slide right: green <-> gold
+      slide down and right: no change
+
+    p1-2-colors-03.svg
+      slide right: green <-> gold
+      slide down and right: green <-> gold
+
+    """
+  with_motif(
+    "0,0 4,3 4,1 8,4 8,1 10,1 10,-1 8,-1 8,-4 4,-1 4,-3\n",
+    () => expect_list("p1 green gold", expected),
+  )
+}
+
+test "a Z is symmetric, though it has no mirror" with scenarios {
+  expected = """
+    p4 has 3 schemes with 2 colors.
+    The motif is symmetric, so it's set askew in its tile.
+
+    p4-2-colors-01.svg
+      upper quarter turn: no change
+      lower quarter turn: red <-> teal
+
+    p4-2-colors-02.svg
+      upper quarter turn: red <-> teal
+      lower quarter turn: no change
+
+    p4-2-colors-03.svg
+      upper quarter turn: red <-> teal
+      lower quarter turn: red <-> teal
+
+    """
+  with_motif(Shape.zed.points, () => expect_list("p4 red teal", expected))
+}
+
+test "a heart that's traced with a small slip is symmetric" with scenarios {
+  expected = """
+    p6 has 2 schemes with 3 colors.
+    The motif is symmetric, so it's set askew in its tile.
+
+    p6-3-colors-01.svg
+      sixth turn: gold <-> teal
+      lower third turn: red -> gold -> teal -> red
+
+    p6-3-colors-02.svg
+      sixth turn: red -> gold -> teal -> red
+      lower third turn: red -> teal -> gold -> red
+
+    """
+  with_motif(
+    "4,-3 2.02,-4 0,-2 -2,-4 -4,-3 -4,-1 -3,0 0,3 4,-1\n",
+    () => expect_list("p6 red gold teal", expected),
+  )
+}
+
+test "a kite whose mirror is a diagonal is symmetric" with scenarios {
+  expected = """
+    p4g has 3 schemes with 2 colors.
+    The motif is symmetric, so it's set askew in its tile.
+
+    p4g-2-colors-01.svg
+      quarter turn: no change
+      diagonal mirror: red <-> teal
+
+    p4g-2-colors-02.svg
+      quarter turn: red <-> teal
+      diagonal mirror: no change
+
+    p4g-2-colors-03.svg
+      quarter turn: red <-> teal
+      diagonal mirror: red <-> teal
+
+    """
+  with_motif("0,0 3,1 7,7 1,3\n", () => expect_list("p4g red teal", expected))
+}
+
+test "nothing is said of a motif that isn't symmetric" with scenarios {
+  expected = """
+    p4 has 3 schemes with 2 colors.
+
+    p4-2-colors-01.svg
+      upper quarter turn: no change
+      lower quarter turn: red <-> teal
+
+    p4-2-colors-02.svg
+      upper quarter turn: red <-> teal
+      lower quarter turn: no change
+
+    p4-2-colors-03.svg
+      upper quarter turn: red <-> teal
+      lower quarter turn: red <-> teal
+
+    """
+  with_motif(flag, () => expect_list("p4 red teal", expected))
+}
+
+test "with no scheme, nothing is said of a symmetric motif" with scenarios {
+  with_motif(
+    Shape.heart.points,
+    () => expect_list("p3 red teal", "No scheme exists for p3 with 2 colors.\n"),
+  )
+}
