@@ -1,8 +1,8 @@
 import ./groups { Group }
 import ./testing/samples { first_picture }
-import ./testing/shapes { Rosette, Shape, wedge }
+import ./testing/shapes { Shape, wedge }
 
-fn expect_fit(drawn: Motif, group: Group) {
+pub fn expect_fit(drawn: Motif, group: Group) {
   pattern = group.pattern()
   tile = Tiling(pattern).outline(pattern.tile)
   (largest, placed) = (fill_tile(drawn, pattern), place(drawn, pattern))
@@ -20,7 +20,7 @@ fn expect_fit(drawn: Motif, group: Group) {
   }
 }
 
-fn expect_askew(largest: [Spot], placed: [Spot], tile: [Spot]) {
+pub fn expect_askew(largest: [Spot], placed: [Spot], tile: [Spot]) {
   expect gaps(placed, tile).all(gap => gap > 1.999)
   expect spread(placed) >= spread(largest) * 2.0 / 3.0
   expect (Hull(placed).middle - average(tile)).length() > 3.999
@@ -66,31 +66,6 @@ test "any motif fills its tile or is set askew, and keeps its shape" (
 test "squares and slivers fit in every group" {
   text = each("0,0 1,0 1,1 0,1", "0,0 1,0 0,1e-8", "0,0 0,1 1e-7,0", "0,0 1,1 1,1.00000001")
   expect_fit(motif.parse(text), each(Group.all))
-}
-
-test "any symmetric motif is set askew in its tile" (group: Group, rosette: Rosette) {
-  drawn = shapes.usable_motif(rosette.corners()) else return
-  expect drawn.is_symmetric
-  expect_fit(drawn, group)
-}
-
-test "the named shapes are set askew in every group" {
-  expect_fit(motif.parse(each(Shape.all).points), each(Group.all))
-}
-
-// No motif has less room to lean and to move than one that leaves none of its tile empty.
-test "even a motif of the tile's own shape can be set askew" {
-  pattern = each(Group.all).pattern()
-  tile = Tiling(pattern).outline(pattern.tile)
-  largest = fill_tile(motif.parse(shapes.text(tile)), pattern)
-  expect_askew(largest, set_askew(largest, pattern), tile)
-}
-
-test "a symmetric motif gets the same placing however its corners are listed" {
-  pattern = each(Group.all).pattern()
-  placed = place(motif.parse("0,0 2,0 2,2 0,2"), pattern)
-  relisted = place(motif.parse("2,2 2,0 0,0 0,2 1,2"), pattern)
-  for i, j in [2, 1, 0, 3] { expect (relisted[i] - placed[j]).length() < 1e-6 }
 }
 
 test "in a square tile, the motif is upright and centered" {

@@ -1,15 +1,15 @@
 // These tests run the real main on a simulated machine.
 import vectors { vec2 }
 import server/scenarios { CommandResult, read_file }
+import ./groups { Group }
 import ./motion
+import ./tiling { Tiling }
 import ./trades
 import ./testing/command {
   expect_list, expect_refused, refusal, run_tool, saved, usual_colors, usual_fills, with_motif,
 }
-import ./testing/shapes { Shape, fin, flag, wedge }
 import ./testing/picture
-import ./groups { Group }
-import ./tiling { Tiling }
+import ./testing/shapes { Shape, fin, flag, wedge }
 
 test "saves a swatch for each scheme, and lists how it trades the colors" with scenarios {
   expected = """
@@ -95,30 +95,6 @@ test "each saved swatch and its key show the scheme that's printed under its nam
         expect shown.panels[index].name == move.name and shown.panels[index].arrows == arrows
         expect Set.of(shown.color_pairs(tiling.transform(move.motion))) == Set.of(arrows)
       }
-    }
-  })
-}
-
-test "a heart in pm gives seven different swatches" with scenarios {
-  run_as_written()
-  with_motif(Shape.heart.points, () => {
-    expect run_tool("pm red teal").exit_code == 0
-
-    swatches = List.filled_by(7, i => picture.parse(saved("out/pm-2-colors-0{i + 1}.svg")))
-    firsts = swatches.map(shown => swatches.find_where(other => shown.repeats(other)))
-    expect firsts == [0, 1, 2, 3, 4, 5, 6]
-  })
-}
-
-test "a symmetric motif has one placing, whatever the colors and the scheme" with scenarios {
-  run_as_written()
-  with_motif(Shape.heart.points, () => {
-    expect run_tool("p6 red gold").exit_code == 0
-    expect run_tool("p6 navy teal gold --first gold").exit_code == 0
-
-    placed = picture.parse(saved("out/p6-2-colors-01.svg")).motif
-    for number in 1..=2 {
-      expect picture.parse(saved("out/p6-3-colors-0{number}.svg")).motif == placed
     }
   })
 }

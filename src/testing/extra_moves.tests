@@ -22,10 +22,14 @@ pub data Moves {
 pub const turns = Moves { is_flipped: false, degrees: 180.0, degrees_either_way: 170.0 }
 pub const flips = Moves { is_flipped: true, degrees: 180.0, degrees_either_way: 180.0 }
 
-pub const turns_but_the_half_turn: List<Moves> = [
+const turns_but_the_half_turn: List<Moves> = [
   Moves { is_flipped: false, degrees: 90.0, degrees_either_way: 80.0 },
   Moves { is_flipped: false, degrees: 270.0, degrees_either_way: 80.0 },
 ]
+
+pub fn turns_and_flips(except_half_turn: Bool) -> List<Moves> {
+  if except_half_turn { turns_but_the_half_turn + [flips] } else { [turns, flips] }
+}
 
 // An extra slide would lay the first copy on one that the group has flipped or turned.
 pub fn slides(shown: Picture) -> List<Moves> {
