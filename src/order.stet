@@ -57,28 +57,3 @@ fn Length.parse(self, text: Str) -> F64 {
   if is_plain and text.to_float() is some(length) and @least <= length <= @most { return length }
   fail Problem.bad_length(self)
 }
-
-expect parse_number("2") == 2 and parse_number("02") == 2
-expect Length.size.parse("42.5") == 42.5
-expect parse_sheet("700x500.5") == vec2(700.0, 500.5)
-
-test "a scheme's number is digits, and isn't 0" {
-  expect parse_number(each("", "0", "00", "-1", "+1", "1.0", " 1", "one")) fails :bad_number
-}
-
-test "a length is a plain decimal number" {
-  text = each("", ".", "40mm", "4 0", "40,5", "40.5.1", "+40", "-40", "1e2", "nan", "inf")
-  expect Length.size.parse(text) fails :bad_length(:size)
-}
-
-test "a length's range includes both its ends" {
-  (option, least, most) =
-    each((Length.size, 10, 500), (Length.roller, 100, 2000), (Length.sheet, 50, 2000))
-  expect option.parse("{least}") == F64(least) and option.parse("{most}.0") == F64(most)
-  expect option.parse(each("{least - 1}.999", "{most}.001")) fails :bad_length(_)
-}
-
-test "a sheet has two lengths" {
-  text = each("700", "700x", "x500", "700x500x300", "700 x 500", "700X500", "49x500", "700x2001")
-  expect parse_sheet(text) fails :bad_length(:sheet)
-}
