@@ -1,10 +1,11 @@
 import server/scenarios { read_file, write_file }
-import ./testing/command { failed_save, run_tool, with_motif }
+import ./testing/command { expect_missing, failed_save, run_tool, with_motif }
 import ./testing/shapes { wedge }
 
 test "says in one line that a folder before .. can't be found" with scenarios {
   with_motif(wedge, () => {
     expect run_tool("p1 red gold", "a/../b") == failed_save("a/../b: the folder can't be found")
+    for folder in ["a", "b"] { expect_missing(folder) }
   })
 }
 

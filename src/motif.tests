@@ -223,3 +223,28 @@ test "accepts a figure eight, whose two loops run opposite ways" with scenarios 
     """
   with_motif("0,0 4,4 4,0 0,4\n", () => expect_list("p6 red teal", expected))
 }
+
+test "the command reads minus signs as commas, and carriage returns as line ends" with scenarios {
+  expected = """
+    pgg has 3 schemes with 2 colors.
+
+    pgg-2-colors-01.svg
+      bottom right half turn: no change
+      glide down: red <-> teal
+
+    pgg-2-colors-02.svg
+      bottom right half turn: red <-> teal
+      glide down: no change
+
+    pgg-2-colors-03.svg
+      bottom right half turn: red <-> teal
+      glide down: red <-> teal
+
+    """
+  with_motif("0,0 4-1  # its tip\r1-3\r", () => expect_list("pgg red teal", expected))
+}
+
+test "refuses a second decimal point, and says which line has it" with scenarios {
+  message = "motif.txt: line 2: expected a number, but got 1.9.0"
+  with_motif("0,0 6,2\r\n1,4 1.9.0 9\r\n", () => expect_refused("p6 red teal", message))
+}

@@ -1,11 +1,12 @@
 // What's said of a sheet from an earlier run, when a new repeat is saved beside it.
 import server/scenarios { read_file, write_file }
-import ./testing/command { expect_list, run_tool, saved, with_motif }
+import ./testing/command { expect_list, failed_save, run_tool, saved, with_motif }
 import ./testing/picture
-import ./testing/shapes { flag, wedge }
+import ./testing/shapes { fin, flag, wedge }
 
 const repeat_on_white = "p6 red gold --paper white --print 1 --size 40"
 const sheet_path = "out/p6-2-colors-01-sheet.svg"
+const blank_svg = "<svg xmlns=\"http://www.w3.org/2000/svg\"/>\n"
 
 const repeat_list = """
   p6 has 1 scheme with 2 colors.
@@ -31,7 +32,7 @@ fn with_old_sheet(scene: fn()) {
 
 test "an old sheet beside a new repeat is listed, whatever it holds" with scenarios {
   with_old_sheet(() => {
-    contents: Text = each(saved(sheet_path), "<svg xmlns=\"http://www.w3.org/2000/svg\"/>\n", "")
+    contents: Text = each(saved(sheet_path), blank_svg, "")
     write_file(sheet_path, contents)
     expect_list(repeat_on_white, old_sheet_list)
     expect saved(sheet_path) == contents
@@ -50,6 +51,33 @@ test "a folder with a sheet's name isn't an old sheet" with scenarios {
   with_motif(flag, () => {
     write_file("{sheet_path}/notes.txt", "")
     expect_list(repeat_on_white, repeat_list)
+  })
+}
+
+test "another scheme's sheet is neither listed nor touched" with scenarios {
+  expected = """
+    p1 has 3 schemes with 2 colors.
+
+    p1-2-colors-02-repeat.svg
+      slide right: red <-> teal
+      slide down and right: no change
+      motif: 19.0 mm long
+      repeat: 40.0 x 80.0 mm, with 4 copies of each color
+
+    """
+  with_motif(fin, () => {
+    write_file("out/p1-2-colors-01-sheet.svg", blank_svg)
+    expect_list("p1 red teal --print 2 --size 19", expected)
+    expect saved("out/p1-2-colors-01-sheet.svg") == blank_svg
+  })
+}
+
+test "if an old sheet can't be replaced, the error warns of it" with scenarios {
+  warning = "A sheet from an earlier run may still be there, and may not match the new repeat"
+  with_old_sheet(() => {
+    scenarios.main_host().edit_disk(disk => { disk.max_file_size = 10_000 })
+    expect run_tool("{repeat_on_white} --sheet 700x500")
+      == failed_save("{sheet_path}: it's too large. {warning}")
   })
 }
 

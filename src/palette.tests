@@ -1,6 +1,6 @@
 import server/scenarios
 import ./testing/command { expect_list, expect_refused, refusal, run_tool, saved, with_motif }
-import ./testing/shapes { wedge }
+import ./testing/shapes { flag, wedge }
 
 expect parse(["teal", "#e4572e", "rgb(1 2 3)"]).count() == 3
 expect parse(["red"]) fails :wrong_count(1)
@@ -29,6 +29,14 @@ test "refuses wrong colors" with scenarios {
     expect_refused("p1 red bleu", unknown)
     expect_refused("p1 red gold --first bleu", unknown)
   })
+}
+
+test "refuses a vivid color that's clamped to another of the colors" with scenarios {
+  vivid = "color(display-p3 1 0 0)"
+  with_motif(
+    flag,
+    () => expect_refused("p6 red teal '{vivid}'", "red and {vivid} are the same color"),
+  )
 }
 
 test "accepts close colors, and numbers with only commas between them" with scenarios {

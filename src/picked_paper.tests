@@ -1,10 +1,12 @@
+import server/scenarios
 import ./motif
 import ./palette
 import ./svg_text { hex }
+import ./testing/command { expect_list, saved, with_motif }
 import ./testing/contrast_model { is_easy_to_see }
 import ./testing/picture
 import ./testing/samples { first_swatch }
-import ./testing/shapes { wedge }
+import ./testing/shapes { flag, wedge }
 
 test "no ink can be close to two papers" {
   for i, first in papers {
@@ -59,4 +61,19 @@ test "any colors show on the paper" (others: Channels) {
   var names: List<Text> = [each("#fbf6ea", "#ffffff", "#e8dcc0", "#d1495b")]
   for (red, green, blue) in others { _ = names.push_unique(hex(colors.rgb(red, green, blue))) }
   if names.size >= 2 { expect_all_visible(names) }
+}
+
+test "a paper that would be refused by name is still used when it's picked" with scenarios {
+  expected = """
+    p6 has 1 scheme with 4 colors.
+
+    p6-4-colors-01.svg
+      sixth turn: #8e8b84 -> #2f3fb0 -> #000014 -> #8e8b84
+      lower third turn: white -> #8e8b84 -> #2f3fb0 -> white
+
+    """
+  with_motif(flag, () => {
+    expect_list("p6 white #8e8b84 #2f3fb0 #000014", expected)
+    expect picture.parse(saved("out/p6-4-colors-01.svg")).paper == "#161a26"
+  })
 }

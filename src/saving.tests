@@ -1,6 +1,6 @@
 import server/scenarios { run_command, write_file }
 import ./testing/command { failed_save, run_tool, saved, with_motif }
-import ./testing/shapes { fin, wedge }
+import ./testing/shapes { fin, flag, wedge }
 
 test "replaces swatches of the same names, and leaves other files alone" with scenarios {
   with_motif(wedge, () => {
@@ -20,11 +20,15 @@ test "replaces swatches of the same names, and leaves other files alone" with sc
 }
 
 test "a swatch never replaces the motif" with scenarios {
-  with_motif(wedge, () => {
-    write_file("out/p1-2-colors-02.svg", wedge)
-    result = run_command("out/p1-2-colors-02.svg p1 red gold -o out")
-    expect saved("out/p1-2-colors-02.svg") == wedge
-    expect result == failed_save("out/p1-2-colors-02.svg: it's the motif, so it wasn't replaced")
+  (path, points, arguments) = each(
+    ("out/p1-2-colors-02.svg", wedge, "p1 red gold"),
+    ("out/p6-2-colors-01.svg", flag, "p6 red teal"),
+  )
+  with_motif(points, () => {
+    write_file(path, points)
+    result = run_command("{path} {arguments} -o out")
+    expect saved(path) == points
+    expect result == failed_save("{path}: it's the motif, so it wasn't replaced")
   })
 }
 

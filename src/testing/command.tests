@@ -21,9 +21,12 @@ pub fn expect_list(arguments: Str, expected: Str) {
 
 pub fn expect_refused(arguments: Str, message: Str) {
   expect run_tool(arguments) == refusal(message)
+  expect_missing("out")
+}
 
-  // Not even the folder was made.
-  expect run_command("out p1 red gold -o other") == refusal("out: no such file or folder")
+// Not even an empty folder may have this name, so the command is asked to read it as a motif.
+pub fn expect_missing(path: Str) {
+  expect run_command("{path} p1 red gold -o other") == refusal("{path}: no such file or folder")
 }
 
 pub fn refusal(message: Str) -> CommandResult {
