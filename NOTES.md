@@ -36,7 +36,7 @@
 
 ### Colors and paper
 - A color or a paper that's too vivid for sRGB is accepted without a word, and its red, green and blue
-  are each clamped to sRGB's range before any other rule applies.
+  are each clamped to sRGB's range. So `color(display-p3 1 0 0)` is `#ff0000`, for every rule.
 - Without `--paper`, the paper is cream. If one of the colors is less than 0.1 from cream in Oklab,
   it's whichever of five papers is farthest from the nearest color.
 - The key's lettering and lines are dark on a paper whose Oklab lightness is over 0.6, and light on
