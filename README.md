@@ -129,10 +129,11 @@ These things are proved, taking each group's moves and rules as the program list
 Everything else is only tested, on examples or on generated input:
 - The listed moves and rules are those of the named group, every scheme passes the check of its patch,
   and the schemes agree with the textbooks' counts.
-- The saved files and the list show the schemes, colors and paper that were worked out. The tests read
-  the SVG's text, and don't render it.
+- Each scheme, your colors, your `--first` and your paper are passed on to the saved files and the
+  list. The tests read the SVG's text, and don't render it.
 - Each copy is your motif, undistorted and inside its tile. A symmetric motif is found and set askew,
-  so that it adds no move, and no swatch is another one slid sideways.
+  so that it adds no move, but for the two things that can't be helped. That no swatch is another one
+  slid sideways is tested with a heart and a star.
 - A print matches its swatch at the listed size, its copies join up at the edges, and it fits its roller.
 - The right requests are accepted and refused, which includes judging whether a color stands out.
   Picking a paper, reading the motif, mentioning an old sheet and failing to save are only tested too.
